@@ -1,0 +1,2 @@
+# Signboard Chalk Marks
+A TCP dialogue that fits a customer's wording onto a hand-painted sign.
