@@ -1,24 +1,140 @@
-// The shape of the surface that's to be painted.
+// The shape of the surface that's to be painted. Every shape is kept as a polygon, and a curve
+// becomes a polygon that lies just inside it.
+import math { pi }
+import ./geometry { Edge, Point }
 import ./length { Mm }
 import ./refusal { Refusal }
 
 const min_side = 50
+const max_corners = 100
+const edges_per_half_oval = 36
 
-pub type Outline { pub readonly name: Text, pub readonly width: Mm, pub readonly height: Mm }
-
-// Reads an answer such as "rectangle 2400 1200".
-pub fn read(words: [Str]) -> Outline {
-  ["rectangle", width, height] = words else fail Refusal("Give the shape and then its size.")
-  Outline { name: "rectangle", width: read_side(width), height: read_side(height) }
+// `width` and `height` are those of the smallest rectangle around the surface. All positions are
+// measured from that rectangle's top left corner.
+pub type Outline {
+  pub readonly name: Text,
+  pub readonly width: Mm,
+  pub readonly height: Mm,
+  pub readonly edges: List<Edge>,
 }
 
-fn read_side(word: Str) -> Mm {
-  side = length.read(word)
-  if side < min_side {
-    fail Refusal("{side} mm is too small. The least is {min_side} mm.")
-  }
+pub const usage = """
+    rectangle WIDTH HEIGHT
+    oval WIDTH HEIGHT
+    arch WIDTH HEIGHT RISE     a curved top, which takes up RISE of the height
+    gable WIDTH HEIGHT RISE    a pointed top, which takes up RISE of the height
+    corners X,Y X,Y X,Y ...    any other shape, corner by corner, from the left and from the top
+  """
 
-  side
+pub fn read(words: [Str]) -> Outline {
+  match words {
+    ["rectangle", width, height] => rectangle(read_side(width), read_side(height))
+    ["oval", width, height] => oval(read_side(width), read_side(height))
+    ["arch", width, height, rise] => arch(read_side(width), read_side(height), length.read(rise))
+    ["gable", width, height, rise] => gable(read_side(width), read_side(height), length.read(rise))
+    ["corners", ..] => polygon(words[1..].map(word => read_corner(word)))
+    else => fail Refusal("Give the shape and then its size, in one of these ways:\n{usage}")
+  }
 }
 
 pub fn Outline.describe(self) -> Text { "{@name}, {@width} mm wide and {@height} mm high" }
+
+fn read_side(word: Str) -> Mm {
+  side = length.read(word)
+  check_side(side)
+  side
+}
+
+fn check_side(side: Mm) {
+  if side < min_side {
+    fail Refusal("{side} mm is too small. The least is {min_side} mm.")
+  }
+}
+
+fn read_corner(word: Str) -> Point {
+  (x, rest) = word.cut(',')
+  y = rest else fail Refusal("\"{word}\" isn't a corner. Write one as 1200,450 with no space.")
+  Point { x: length.read(x), y: length.read(y) }
+}
+
+fn rectangle(width: Mm, height: Mm) -> Outline {
+  with_flat_bottom("rectangle", width, height, [Point { x: 0, y: 0 }, Point { x: width, y: 0 }])
+}
+
+fn oval(width: Mm, height: Mm) -> Outline {
+  top = half_oval(width, F64(height) / 2.0)
+  bottom = top.map(point => Point { x: width - point.x, y: height - point.y })
+  with_corners("oval", width, height, top + bottom)
+}
+
+fn arch(width: Mm, height: Mm, rise: Mm) -> Outline {
+  check_rise(rise, height)
+  with_flat_bottom("arch", width, height, half_oval(width, F64(rise)))
+}
+
+fn gable(width: Mm, height: Mm, rise: Mm) -> Outline {
+  check_rise(rise, height)
+
+  // An odd width has its peak between two millimeters, so this corner is on the slope beside it.
+  top = [
+    Point { x: 0, y: rise },
+    Point { x: width / 2, y: if width % 2 == 0 { 0 } else { rise.ceil_div(width) } },
+    Point { x: width, y: rise },
+  ]
+  with_flat_bottom("gable", width, height, top)
+}
+
+fn check_rise(rise: Mm, height: Mm) {
+  if rise > height {
+    fail Refusal("The rise is part of the height, so it can't be more than it.")
+  }
+}
+
+fn polygon(corners: [Point]) -> Outline {
+  // People often end by coming back to the first corner.
+  open = if corners.size > 1 and corners.last() == corners[0] { corners[1..] } else { corners }
+  if not (3 <= open.size <= max_corners) { fail Refusal("Give from 3 to {max_corners} corners.") }
+  if not open.any(corner => corner.x == 0) or not open.any(corner => corner.y == 0) {
+    fail Refusal("Measure from the shape's own left and top, so that some X and some Y are 0.")
+  }
+
+  var width: Mm = 0, height: Mm = 0
+  for corner in open {
+    width = max(width, corner.x)
+    height = max(height, corner.y)
+  }
+
+  check_side(min(width, height))
+  shape = with_corners("shape with {open.size} corners", width, height, copy open)
+  if not geometry.is_simple(shape.edges) {
+    fail Refusal("That outline runs into itself. List the corners in order as you walk around it.")
+  }
+
+  shape
+}
+
+// The top half of an oval, from left to right, with each point rounded toward the inside.
+fn half_oval(width: Mm, rise: F64) -> List<Point> {
+  List.filled_by(edges_per_half_oval + 1, step => {
+    angle = pi * F64(step) / F64(edges_per_half_oval)
+    inset = round_up(F64(width) / 2.0 * (1.0 - angle.cos().abs()))
+    Point {
+      x: if 2 * step <= edges_per_half_oval { inset } else { width - inset },
+      y: round_up(rise * (1.0 - angle.sin())),
+    }
+  })
+}
+
+fn round_up(mm: F64) -> Mm {
+  Mm(mm.ceil().to_int() else panic("a point on an oval is finite"))
+}
+
+fn with_flat_bottom(name: Str, width: Mm, height: Mm, top: [Point]) -> Outline {
+  bottom = [Point { x: width, y: height }, Point { x: 0, y: height }]
+  with_corners(name, width, height, top + bottom)
+}
+
+fn with_corners(name: Str, width: Mm, height: Mm, take corners: List<Point>) -> Outline {
+  corners.dedup()
+  Outline { name, width, height, edges: geometry.edges_of(corners) }
+}

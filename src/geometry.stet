@@ -1,0 +1,38 @@
+// Exact tests on points, rectangles and polygons. x runs from the left, and y down from the top.
+import ./length { Mm }
+
+pub data Point { x: Mm, y: Mm }
+pub data Edge { from: Point, to: Point }
+
+// The edges of the polygon that has these corners.
+pub fn edges_of(corners: [Point]) -> List<Edge> {
+  List.filled_by(corners.size, i => Edge { from: corners[i], to: corners[(i + 1) % corners.size] })
+}
+
+// This is 0 for a point on the edge's line, and has a different sign on each side of that line.
+fn Edge.side_of(self, x: Int, y: Int) -> Int {
+  (@to.x - @from.x) * (y - @from.y) - (@to.y - @from.y) * (x - @from.x)
+}
+
+pub fn Edge.has(self, point: Point) -> Bool {
+  @side_of(point.x, point.y) == 0
+    and min(@from.x, @to.x) <= point.x <= max(@from.x, @to.x)
+    and min(@from.y, @to.y) <= point.y <= max(@from.y, @to.y)
+}
+
+// Whether each edge passes from one side of the other to its other side.
+pub fn Edge.crosses(self, other: Edge) -> Bool { @separates(other) and other.separates(self) }
+
+fn Edge.separates(self, other: Edge) -> Bool {
+  @side_of(other.from.x, other.from.y).sign() * @side_of(other.to.x, other.to.y).sign() < 0
+}
+
+// Whether a polygon's edges meet only where one ends and the next begins.
+pub fn is_simple(edges: [Edge]) -> Bool {
+  every i, edge in edges {
+    every j, other in edges {
+      i == j
+        or (not edge.crosses(other) and (j == (i + 1) % edges.size or not edge.has(other.from)))
+    }
+  }
+}
