@@ -1,9 +1,36 @@
 // The questions, and what each answer does. Every reply but the last ends with a line that begins
-// with "? " and asks the next question, and a refusal is a line that begins with "! ".
+// with "? " and asks the next question, and a refusal begins with "! ".
 import unicode
+import ./brief { Draft }
+import ./length
+import ./obstacle
 import ./outline
+import ./refusal { Refusal }
+import ./show
 
-pub type Dialogue { pub readonly is_over: Bool = false }
+table Topic | question: Str {
+  surface   | "What shape and size is it? For example: rectangle 2400 1200"
+  margin    | "How far must letters stay from the edges and from obstacles? For example: 50"
+  obstacles | "Add one as NAME LEFT TOP WIDTH HEIGHT, such as a shutter, or type done."
+  distance  | "From how many meters must it be read? For example: 20"
+}
+
+const help: Text = """
+  Lengths are in mm, unless you add cm, m, in or ft. A surface is one of these:
+  {outline.usage}
+  While you're giving a list, remove NUMBER takes an item out. At any time you can type:
+    change TOPIC    to go back to one of {Topic.all.map(topic => topic.name).join(", ")}
+    show            to see your answers
+    new             to start another sign
+    quit
+
+  """
+
+pub type Dialogue {
+  draft: Draft = Draft {},
+  topics: List<Topic> = copy Topic.all,  // What's left to ask about, in order.
+  pub readonly is_over: Bool = false,
+}
 
 pub fn Dialogue.new() -> Dialogue { Dialogue {} }
 
@@ -14,17 +41,70 @@ pub fn Dialogue.greeting(self) -> Text {
 pub fn Dialogue.refuse(self, reason: Str) -> Text { "! {reason}\n{@question()}" }
 
 pub fn Dialogue.reply_to(edit self, line: Str) -> Text {
-  lowered = line.lower_ascii()
-  words = unicode.words(lowered)
-  if words is ["quit"] {
-    @is_over = true
-    return "Goodbye.\n"
-  }
-
-  surface = outline.read(words) catch refusal { return @refuse(refusal.reason) }
-  "Surface: {surface.describe()}\n{@question()}"
+  reply = @act_on(line) catch refusal { return @refuse(refusal.reason) }
+  if @is_over { reply } else { reply + @question() }
 }
 
 fn Dialogue.question(self) -> Text {
-  "? surface: What shape and size is it? For example: rectangle 2400 1200\n"
+  topic = @topics.first() else return "? next: Type change and a topic, new or quit.\n"
+  "? {topic.name}: {topic.question}\n"
+}
+
+fn Dialogue.act_on(edit self, line: Str) -> Text {
+  lowered = line.lower_ascii()
+  words = unicode.words(lowered)
+  match words {
+    [] => ""
+    ["help"] => help
+    ["show"] => show.answers(@draft)
+    ["change", name] => @return_to(name)
+    ["new"] => {
+      self = Dialogue.new()
+      "Let's start another sign.\n"
+    }
+    ["quit"] => {
+      @is_over = true
+      "Goodbye.\n"
+    }
+    else => @answer(@topics.first() else fail Refusal("That isn't one of the choices."), words)
+  }
+}
+
+fn Dialogue.return_to(edit self, name: Str) -> Text {
+  topic = Topic.from_name(name) else fail Refusal("That isn't a topic. Type help to list them.")
+  @topics.retain(other => other != topic)
+  @topics.insert(0, topic)
+  show_topic(@draft, topic)
+}
+
+fn Dialogue.answer(edit self, topic: Topic, words: [Str]) -> Text {
+  is_list = topic is :obstacles
+  if is_list and words is ["done"] {
+    _ = @topics.remove(0)
+    return ""
+  }
+
+  record(edit @draft, topic, words)
+  if not is_list { _ = @topics.remove(0) }
+  show_topic(@draft, topic)
+}
+
+fn record(edit draft: Draft, topic: Topic, words: [Str]) {
+  match (topic, words) {
+    (:surface, _) => draft.outline = outline.read(words)
+    (:margin, [word]) => draft.margin = length.read(word)
+    (:distance, [word]) => draft.distance = length.read_distance(word)
+    (:margin | :distance, _) => fail Refusal("Give one length, with no space before its unit.")
+    (:obstacles, ["remove", number]) => brief.remove_numbered(edit draft.obstacles, number)
+    (:obstacles, _) => draft.add_obstacle(obstacle.read(words))
+  }
+}
+
+fn show_topic(draft: Draft, topic: Topic) -> Text {
+  match topic {
+    :surface => show.surface(draft)
+    :margin => show.margin(draft)
+    :obstacles => show.obstacles(draft)
+    :distance => show.distance(draft)
+  }
 }

@@ -3,6 +3,7 @@ import ./length { Mm }
 
 pub data Point { x: Mm, y: Mm }
 pub data Edge { from: Point, to: Point }
+pub data Rect { left: Int, top: Int, right: Int, bottom: Int }
 
 // The edges of the polygon that has these corners.
 pub fn edges_of(corners: [Point]) -> List<Edge> {

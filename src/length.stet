@@ -2,9 +2,13 @@
 import ./refusal { Refusal }
 
 pub const max_mm = 100_000
+const max_distance = 1_000_000
 
 // A length on a surface, or a position that's measured from its left or its top.
 pub type Mm = Int where 0 <= it <= max_mm
+
+// How far a reader is from the sign.
+pub type Distance = Int where 1_000 <= it <= max_distance
 
 table Unit | tenths_of_mm: Int {
   mm       | 10
@@ -20,6 +24,15 @@ type Amount = Decimal(3)
 pub fn read(word: Str) -> Mm {
   Mm.of(read_mm(word, :mm)) else fail Refusal("\"{word}\" is more than {max_mm / 1_000} m.")
 }
+
+// Reads a distance such as "15", "15m" or "50ft". It's in meters unless it has a unit.
+pub fn read_distance(word: Str) -> Distance {
+  Distance.of(read_mm(word, :m))
+    else fail Refusal("The distance has to be from 1 to {max_distance / 1_000} m.")
+}
+
+// Shows millimeters as meters.
+pub fn in_meters(mm: Int) -> Text { "{Amount.units(mm).text().without_trailing_zeros()} m" }
 
 fn read_mm(word: Str, usual_unit: Unit) -> Size {
   parse_mm(word.lower_ascii(), usual_unit)

@@ -1,0 +1,73 @@
+// Gives the answers in turn, and returns the reply to the last one.
+fn Dialogue.say(edit self, answers: [Str]) -> Text {
+  var reply = ""
+  for answer in answers { reply = @reply_to(answer) }
+  reply
+}
+
+fn after(answers: [Str]) -> Dialogue {
+  var conversation = Dialogue.new()
+  _ = conversation.say(answers)
+  conversation
+}
+
+// The word that names the question at the end of a reply.
+fn asked(reply: Str) -> Text {
+  question = reply.lines().last()?.strip_prefix("? ") else panic("the reply asks nothing")
+  question.cut(':').0
+}
+
+test "the questions come in order, and the answers are shown back" {
+  var conversation = Dialogue.new()
+  expect asked(conversation.greeting()) == "surface"
+  expect asked(conversation.say(["Rectangle 4m 3m"])) == "margin"
+  expect asked(conversation.say(["5cm"])) == "obstacles"
+  expect asked(conversation.say(["roller shutter 600 900 1800 2100"])) == "obstacles"
+  expect asked(conversation.say(["done"])) == "distance"
+  expect conversation.say(["20", "show"]).starts_with("""
+    Surface: rectangle, 4000 mm wide and 3000 mm high
+    Margin: 50 mm
+    Obstacle 1: roller shutter, 1800 by 2100 mm, 600 from the left and 900 from the top
+    Distance: 20 m
+    """)
+}
+
+test "after a change, the dialogue goes on from where it was" {
+  var conversation = after(["rectangle 900 600", "20", "done"])
+  expect conversation.say(["change margin"]).starts_with("Margin: 20 mm\n? margin:")
+  expect conversation.say(["30"]).starts_with("Margin: 30 mm\n? distance:")
+  expect asked(conversation.say(["new"])) == "surface"
+  expect conversation.say(["show"]).starts_with("? surface:")
+}
+
+test "an obstacle can be removed" {
+  var conversation = after(["rectangle 900 600", "20", "lamp 0 0 9 9", "vent 50 50 9 9"])
+  reply = conversation.say(["remove 1"])
+  expect reply.starts_with("Obstacle 1: vent") and not reply.contains("lamp")
+}
+
+test "a bad obstacle is refused, and changes nothing" {
+  var conversation = after(["rectangle 900 600", "20", "lamp 0 0 9 9"])
+  before = conversation.say(["show"])
+  answer = each(
+    "door 0 0 9",
+    "door 0 0 0 9",
+    "door 900 0 9 9",
+    "door 0 6m 9 9",
+    "do\u{1b}or 0 0 9 9",
+    "remove 0",
+    "remove 2",
+    "change color",
+  )
+  expect conversation.say([answer]).starts_with("! ")
+  expect conversation.say(["show"]) == before
+}
+
+test "there's a limit on obstacles" {
+  var conversation = after(["rectangle 900 600", "20"])
+  for _ in 0..50 {
+    expect conversation.say(["nail 0 0 9 9"]).starts_with("Obstacle 1:")
+  }
+
+  expect conversation.say(["nail 0 0 9 9"]).starts_with("! The most is 50 obstacles.")
+}
