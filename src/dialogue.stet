@@ -5,6 +5,7 @@ import ./brief { Draft }
 import ./length
 import ./obstacle
 import ./outline
+import ./painter { Painter }
 import ./refusal { Refusal }
 import ./show
 
@@ -21,6 +22,7 @@ const help: Text = """
   While you're giving a list, remove NUMBER takes an item out. At any time you can type:
     change TOPIC    to go back to one of {Topic.all.map(topic => topic.name).join(", ")}
     show            to see your answers
+    letters         to see which letters the painter has
     new             to start another sign
     quit
 
@@ -40,8 +42,8 @@ pub fn Dialogue.greeting(self) -> Text {
 
 pub fn Dialogue.refuse(self, reason: Str) -> Text { "! {reason}\n{@question()}" }
 
-pub fn Dialogue.reply_to(edit self, line: Str) -> Text {
-  reply = @act_on(line) catch refusal { return @refuse(refusal.reason) }
+pub fn Dialogue.reply_to(edit self, line: Str, shop: Painter) -> Text {
+  reply = @act_on(line, shop) catch refusal { return @refuse(refusal.reason) }
   if @is_over { reply } else { reply + @question() }
 }
 
@@ -50,12 +52,13 @@ fn Dialogue.question(self) -> Text {
   "? {topic.name}: {topic.question}\n"
 }
 
-fn Dialogue.act_on(edit self, line: Str) -> Text {
+fn Dialogue.act_on(edit self, line: Str, shop: Painter) -> Text {
   lowered = line.lower_ascii()
   words = unicode.words(lowered)
   match words {
     [] => ""
     ["help"] => help
+    ["letters"] => show.letters(shop.alphabet)
     ["show"] => show.answers(@draft)
     ["change", name] => @return_to(name)
     ["new"] => {

@@ -1,7 +1,10 @@
+import ./samples
+
 // Gives the answers in turn, and returns the reply to the last one.
 fn Dialogue.say(edit self, answers: [Str]) -> Text {
+  shop = samples.shop()
   var reply = ""
-  for answer in answers { reply = @reply_to(answer) }
+  for answer in answers { reply = @reply_to(answer, shop) }
   reply
 }
 
@@ -71,3 +74,5 @@ test "there's a limit on obstacles" {
 
   expect conversation.say(["nail 0 0 9 9"]).starts_with("! The most is 50 obstacles.")
 }
+
+expect after([]).reply_to("letters", samples.shop()).starts_with("The painter has A B C ")

@@ -1,25 +1,29 @@
-// signboard --listen HOST:PORT
+// signboard --listen HOST:PORT --painter FILE
 //
 // Takes orders for hand-painted signs, one to a connection. README.md describes the dialogue.
 import cli
 import net
+import settings
 import tasks
 import server/listener
+import ./painter { Painter }
 import ./talk
 
 data Options is cli.Cli {
   listen: net.Address,  // where customers connect
+  painter: cli.File,    // the JSON file that describes the painter's work
 }
 
-// The exit code is 2 for a bad option, and 1 for any other failure.
+// The exit code is 2 for a bad option or painter's file, and 1 for any other failure.
 fn main() {
-  Options { listen: address } = cli.read<Options>("signboard")
+  Options { listen: address, painter: file } = cli.read<Options>("signboard")
+  shop = settings.json_file<Painter>(file.path())
   has_listened = listener.serve(
     address.host,
     address.port,
     talk.options,
     port => Console.line("listening on {address.line_with_port(port)}"),
-    connection => talk.handle_connection(edit connection),
+    connection => talk.handle_connection(edit connection, shop),
     talk.send_goodbye,
   )
   if not has_listened { tasks.quit(1) }

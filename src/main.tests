@@ -1,10 +1,13 @@
 // These tests run the real main on a simulated network and clock.
-import server/scenarios { checkpoint, send_sigterm, wait, write_bytes }
+import server/scenarios { checkpoint, send_sigterm, start, wait, write_bytes }
+import ./samples
 
 with scenarios
 
+const flags: [Str] = ["--listen", "127.0.0.1:8090", "--painter", "painter.json"]
+
 fn with_server(scenario: fn()) {
-  scenarios.run(main, settings: ["--listen", "127.0.0.1:8090"], scenario)
+  scenarios.run(main, settings: flags, files: [("painter.json", samples.painter_file)], scenario)
 }
 
 // Sends bytes on the named connection, which stays open, and returns what arrives within a second.
@@ -54,5 +57,13 @@ test "a shutdown doesn't wait for an idle customer" {
     elapsed_ms = checkpoint().at - since.at
     expect elapsed_ms < 1000
     expect receive("ama") == "! The shop is closing. Please try again later.\n"
+  })
+}
+
+test "the server doesn't start with a bad painter's file" {
+  scenarios.run(main, autostart: false, settings: flags, files: [("painter.json", "\{}")], () => {
+    since = checkpoint()
+    start([])
+    expect since.exit_codes() == [2]
   })
 }

@@ -1,4 +1,5 @@
 // What the customer reads. Each function returns whole lines.
+import ./alphabet { Alphabet }
 import ./brief { Draft }
 import ./length
 
@@ -22,4 +23,8 @@ pub fn distance(draft: Draft) -> Text {
 
 pub fn answers(draft: Draft) -> Text {
   "{surface(draft)}{margin(draft)}{obstacles(draft)}{distance(draft)}"
+}
+
+pub fn letters(known: Alphabet) -> Text {
+  "The painter has {known.letters.keys().filter(letter => letter != " ").join(" ")}\n"
 }

@@ -3,6 +3,7 @@ import net
 import tasks
 import server/listener
 import ./dialogue { Dialogue }
+import ./painter { Painter }
 
 const max_line_size = 4_096
 
@@ -14,7 +15,7 @@ pub const options: listener.Options = listener.Options {
   limits: tasks.Limits { cpu: :per_slice(10s), memory: 32 << 20 },
 }
 
-pub fn handle_connection(edit connection: listener.Connection) {
+pub fn handle_connection(edit connection: listener.Connection, shop: Painter) {
   var conversation = Dialogue.new()
   connection.send(conversation.greeting())
   while not conversation.is_over {
@@ -26,7 +27,7 @@ pub fn handle_connection(edit connection: listener.Connection) {
     }
 
     connection.send(match line.utf8() {
-      some(text) => conversation.reply_to(text)
+      some(text) => conversation.reply_to(text, shop)
       none => conversation.refuse("That line isn't UTF-8 text.")
     })
   }

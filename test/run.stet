@@ -1,12 +1,16 @@
 // Runs the built server on real sockets.
 import exec
+import io
 import net
 import settings
+
+const painter_file: [u8] = embed "../painter.json"
 
 fn main() {
   program = Env.get("PROGRAM") else panic("PROGRAM isn't set")
   port = settings.port("PORT") else panic("PORT isn't set")
-  command = exec.any_program(program, ["--listen", "127.0.0.1:{port}"])
+  io.save("painter.json", painter_file)
+  command = exec.any_program(program, ["--listen", "127.0.0.1:{port}", "--painter", "painter.json"])
   :started(server) = exec.start(command, exec.Start { output: :pipe, error: :inherit })
     else panic("the server didn't start")
   if Exec.stream(server, :output)?.next() is none { panic("the server didn't start") }
