@@ -2,9 +2,11 @@
 import ./length { Distance, Mm }
 import ./obstacle { Obstacle }
 import ./outline { Outline }
+import ./phrase { Phrase }
 import ./refusal { Refusal }
 
-pub const max_obstacles = 50
+const max_obstacles = 50
+const max_phrases = 20
 
 // The answers so far.
 pub data Draft {
@@ -12,6 +14,7 @@ pub data Draft {
   margin: Mm? = none,
   obstacles: List<Obstacle> = [],
   distance: Distance? = none,
+  phrases: List<Phrase> = [],
 }
 
 pub fn Draft.add_obstacle(edit self, take obstacle: Obstacle) {
@@ -25,11 +28,25 @@ pub fn Draft.add_obstacle(edit self, take obstacle: Obstacle) {
   @obstacles.push(obstacle)
 }
 
-// Removes an item by the number that the customer sees beside it.
-pub fn remove_numbered<T: Owned>(edit items: List<T>, word: Str) {
-  if word.to_int() is some(number) and 1 <= number <= items.size {
-    _ = items.remove(number - 1)
-  } else {
-    fail Refusal("Nothing in the list has that number.")
-  }
+pub fn Draft.add_phrase(edit self, take phrase: Phrase) {
+  if @phrases.size >= max_phrases { fail Refusal("The most is {max_phrases} phrases.") }
+  @phrases.push(phrase)
+}
+
+pub fn Draft.replace_phrase(edit self, number: Str, take phrase: Phrase) {
+  @phrases[index_of(number, @phrases.size)] = phrase
+}
+
+pub fn Draft.remove_obstacle(edit self, number: Str) {
+  _ = @obstacles.remove(index_of(number, @obstacles.size))
+}
+
+pub fn Draft.remove_phrase(edit self, number: Str) {
+  _ = @phrases.remove(index_of(number, @phrases.size))
+}
+
+// Finds an item of a list by the number that the customer sees beside it.
+fn index_of(word: Str, size: Size) -> Size {
+  if word.to_int() is some(number) and 1 <= number <= size { return number - 1 }
+  fail Refusal("Nothing in the list has that number.")
 }

@@ -6,6 +6,7 @@ import ./length
 import ./obstacle
 import ./outline
 import ./painter { Painter }
+import ./phrase
 import ./refusal { Refusal }
 import ./show
 
@@ -14,12 +15,14 @@ table Topic | question: Str {
   margin    | "How far must letters stay from the edges and from obstacles? For example: 50"
   obstacles | "Add one as NAME LEFT TOP WIDTH HEIGHT, such as a shutter, or type done."
   distance  | "From how many meters must it be read? For example: 20"
+  wording   | "Add a phrase after its importance (1 is the most), as in 1 God is Able, or type done."
 }
 
 const help: Text = """
   Lengths are in mm, unless you add cm, m, in or ft. A surface is one of these:
   {outline.usage}
-  While you're giving a list, remove NUMBER takes an item out. At any time you can type:
+  While you're giving a list, remove NUMBER takes an item out, and
+  replace NUMBER IMPORTANCE WORDS corrects a phrase. At any time you can type:
     change TOPIC    to go back to one of {Topic.all.map(topic => topic.name).join(", ")}
     show            to see your answers
     letters         to see which letters the painter has
@@ -69,7 +72,7 @@ fn Dialogue.act_on(edit self, line: Str, shop: Painter) -> Text {
       @is_over = true
       "Goodbye.\n"
     }
-    else => @answer(@topics.first() else fail Refusal("That isn't one of the choices."), words)
+    else => @answer(@topics.first() else fail Refusal("That isn't one of the choices."), line, shop)
   }
 }
 
@@ -80,26 +83,34 @@ fn Dialogue.return_to(edit self, name: Str) -> Text {
   show_topic(@draft, topic)
 }
 
-fn Dialogue.answer(edit self, topic: Topic, words: [Str]) -> Text {
-  is_list = topic is :obstacles
-  if is_list and words is ["done"] {
+fn Dialogue.answer(edit self, topic: Topic, line: Str, shop: Painter) -> Text {
+  is_list = topic is :obstacles | :wording
+  if is_list and unicode.trim(line).equals_no_case_ascii("done") {
+    if topic is :wording and @draft.phrases.is_empty() { fail Refusal("A sign needs a phrase.") }
     _ = @topics.remove(0)
     return ""
   }
 
-  record(edit @draft, topic, words)
+  record(edit @draft, topic, line, shop)
   if not is_list { _ = @topics.remove(0) }
   show_topic(@draft, topic)
 }
 
-fn record(edit draft: Draft, topic: Topic, words: [Str]) {
+fn record(edit draft: Draft, topic: Topic, line: Str, shop: Painter) {
+  lowered = line.lower_ascii()
+  words = unicode.words(lowered)
+  as_typed = unicode.words(line)
   match (topic, words) {
     (:surface, _) => draft.outline = outline.read(words)
     (:margin, [word]) => draft.margin = length.read(word)
     (:distance, [word]) => draft.distance = length.read_distance(word)
     (:margin | :distance, _) => fail Refusal("Give one length, with no space before its unit.")
-    (:obstacles, ["remove", number]) => brief.remove_numbered(edit draft.obstacles, number)
+    (:obstacles, ["remove", number]) => draft.remove_obstacle(number)
     (:obstacles, _) => draft.add_obstacle(obstacle.read(words))
+    (:wording, ["remove", number]) => draft.remove_phrase(number)
+    (:wording, ["replace", number, ..]) =>
+      draft.replace_phrase(number, phrase.read(as_typed[2..], shop.alphabet))
+    (:wording, _) => draft.add_phrase(phrase.read(as_typed, shop.alphabet))
   }
 }
 
@@ -109,5 +120,6 @@ fn show_topic(draft: Draft, topic: Topic) -> Text {
     :margin => show.margin(draft)
     :obstacles => show.obstacles(draft)
     :distance => show.distance(draft)
+    :wording => show.wording(draft)
   }
 }

@@ -76,3 +76,23 @@ test "there's a limit on obstacles" {
 }
 
 expect after([]).reply_to("letters", samples.shop()).starts_with("The painter has A B C ")
+
+const board: [Str] = ["rectangle 2400 1200", "50", "done", "20"]
+
+test "phrases are kept in order, and can be corrected" {
+  var conversation = after(board)
+  expect conversation.say(["done"]).starts_with("! A sign needs a phrase.\n? wording:")
+  _ = conversation.say(["2 Gdo is Able", "3 quit", "1 Chop Bar"])
+  expect conversation.say(["replace 1 3 God is Able", "remove 2"]).starts_with("""
+    Phrase 1, importance 3: GOD IS ABLE
+    Phrase 2, importance 1: CHOP BAR
+    ? wording:
+    """)
+  expect conversation.say([each("replace 3 1 A", "replace 1", "remove 3")]).starts_with("! ")
+}
+
+test "there's a limit on phrases" {
+  var conversation = after(board)
+  for _ in 0..20 { expect conversation.say(["1 A"]).starts_with("Phrase 1,") }
+  expect conversation.say(["1 A"]).starts_with("! The most is 20 phrases.")
+}

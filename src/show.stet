@@ -21,8 +21,17 @@ pub fn distance(draft: Draft) -> Text {
   if draft.distance is some(mm) { "Distance: {length.in_meters(mm)}\n" } else { "" }
 }
 
+pub fn wording(draft: Draft) -> Text {
+  var out = ""
+  for i, phrase in draft.phrases {
+    out.add("Phrase {i + 1}, importance {phrase.rank}: {phrase.text()}\n")
+  }
+
+  out
+}
+
 pub fn answers(draft: Draft) -> Text {
-  "{surface(draft)}{margin(draft)}{obstacles(draft)}{distance(draft)}"
+  "{surface(draft)}{margin(draft)}{obstacles(draft)}{distance(draft)}{wording(draft)}"
 }
 
 pub fn letters(known: Alphabet) -> Text {

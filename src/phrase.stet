@@ -1,0 +1,51 @@
+// One phrase of the wording. It starts on a new line, and all of its letters are one height.
+import ./alphabet { Alphabet, Letter }
+import ./phone
+import ./refusal { Refusal }
+
+pub const max_letters = 200
+
+// 1 is the most important.
+pub type Rank = Int where 1 <= it <= 9
+
+pub data Phrase { rank: Rank, letters: List<Letter> } where 1 <= letters.size <= max_letters
+
+// The letters from `start` up to `end`, which can't be broken across lines.
+pub data Piece { start: Size, end: Size }
+
+// Reads an answer such as "1 God is Able".
+pub fn read(words: [Str], known: Alphabet) -> Phrase {
+  rank = Rank.of(words.first()?.to_int() else 0)
+    else fail Refusal("Begin with the phrase's importance, from 1 (the most) to 9, or type done.")
+  letters = known.spell(words[1..])
+  if not (1 <= letters.size <= max_letters) {
+    fail Refusal("A phrase has from 1 to {max_letters} letters and spaces.")
+  }
+
+  Phrase { rank, letters }
+}
+
+pub fn Phrase.text(self) -> Text { alphabet.text_of(@letters) }
+
+// Whether a line may end just before `at`. The space there is then left out.
+pub fn Phrase.can_break_at(self, at: Size) -> Bool {
+  at < @letters.size and @letters[at].text == " " and not phone.is_inside_number(@letters, at)
+}
+
+pub fn Phrase.pieces(self) -> List<Piece> {
+  var found = List<Piece>(), start = 0
+  for at in 0..@letters.size {
+    if @can_break_at(at) and not @is_lone_mark(at + 1) {
+      found.push(Piece { start, end: at })
+      start = at + 1
+    }
+  }
+
+  found.push(Piece { start, end: @letters.size })
+  found
+}
+
+// A line looks wrong if it begins with the slash or the dash that follows something.
+fn Phrase.is_lone_mark(self, at: Size) -> Bool {
+  @letters.get(at)?.text is some("/" | "-" | "–") and @letters.get(at + 1)?.text is none | some(" ")
+}
