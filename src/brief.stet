@@ -8,6 +8,15 @@ import ./refusal { Refusal }
 const max_obstacles = 50
 const max_phrases = 20
 
+// All that a layout depends on. `min_height` is the least that can be read from the road.
+pub data Brief {
+  outline: Outline,
+  margin: Mm,
+  obstacles: List<Obstacle>,
+  min_height: Mm,
+  phrases: List<Phrase>,
+}
+
 // The answers so far.
 pub data Draft {
   outline: Outline? = none,

@@ -37,3 +37,39 @@ pub fn is_simple(edges: [Edge]) -> Bool {
     }
   }
 }
+
+pub fn Rect.grown(self, by: Int) -> Rect {
+  Rect { left: @left - by, top: @top - by, right: @right + by, bottom: @bottom + by }
+}
+
+// Rectangles that only touch don't overlap.
+pub fn Rect.overlaps(self, other: Rect) -> Bool {
+  @left < other.right and other.left < @right and @top < other.bottom and other.top < @bottom
+}
+
+// Whether the edge stays out of the rectangle. It may touch it.
+pub fn Edge.misses(self, rect: Rect) -> Bool {
+  if max(@from.x, @to.x) <= rect.left or min(@from.x, @to.x) >= rect.right { return true }
+  if max(@from.y, @to.y) <= rect.top or min(@from.y, @to.y) >= rect.bottom { return true }
+
+  a = @side_of(rect.left, rect.top)
+  b = @side_of(rect.right, rect.top)
+  c = @side_of(rect.left, rect.bottom)
+  d = @side_of(rect.right, rect.bottom)
+  @from != @to
+    and ((a >= 0 and b >= 0 and c >= 0 and d >= 0) or (a <= 0 and b <= 0 and c <= 0 and d <= 0))
+}
+
+// Whether all of the rectangle is inside the polygon. If no edge enters it, it's all inside or all
+// outside, so its center decides.
+pub fn encloses(edges: [Edge], rect: Rect) -> Bool {
+  edges.all(edge => edge.misses(rect))
+    and edges.count(edge => edge.passes_left_of_center(rect)) % 2 == 1
+}
+
+// The center may be between two millimeters, so this works in doubled coordinates.
+fn Edge.passes_left_of_center(self, rect: Rect) -> Bool {
+  y = rect.top + rect.bottom
+  side = @side_of(rect.left, rect.top) + @side_of(rect.right, rect.bottom)
+  (2 * @from.y <= y < 2 * @to.y and side < 0) or (2 * @to.y <= y < 2 * @from.y and side > 0)
+}

@@ -1,0 +1,78 @@
+// Each test spoils a good layout in one way, since a check that accepted anything would let every
+// other test pass.
+import ./samples
+
+fn sample() -> Brief {
+  samples.brief_of("rectangle 2000 1000", 50, ["vent 1800 0 200 200"], ["1 JOY BAR", "2 024 412"])
+}
+
+fn line(phrase: Phrase, start: Size, end: Size, height: Mm, left: Int, baseline: Int) -> Line {
+  marks = layout.set_letters(phrase.letters[start..end], height, left, baseline)
+  Line { start, baseline, marks }
+}
+
+// JOY is 432 mm wide at this height, so it has from 50 to 1318 to start in, beside the vent.
+fn placed(left: Int = 50, baseline: Int = 250, number_height: Mm = 100) -> Layout {
+  phrases = sample().phrases
+  name = [line(phrases[0], 0, 3, 200, left, baseline), line(phrases[0], 4, 7, 200, 50, 600)]
+  number = [line(phrases[1], 0, 7, number_height, 50, 950)]
+  Layout {
+    blocks: [Block { height: 200, lines: name }, Block { height: number_height, lines: number }],
+  }
+}
+
+test "a letter may reach the margin, but not cross it" {
+  expect placed().blocks[0].lines[0].right() == 50 + 432
+  expect hold(sample(), placed()) and hold(sample(), placed(left: 1_318))
+  expect not hold(sample(), placed(left: 49)) and not hold(sample(), placed(baseline: 249))
+  expect not hold(sample(), placed(left: 1_319)) and not hold(sample(), placed(left: 5_000))
+}
+
+test "a phrase is readable, and no taller than a more important one" {
+  expect hold(sample(), placed(number_height: 200)) and hold(sample(), placed(number_height: 40))
+  expect not hold(sample(), placed(number_height: 201))
+  expect not hold(sample(), placed(number_height: 39))
+}
+
+test "lines don't overlap or change places" {
+  expect hold(sample(), placed(baseline: 400))
+  expect not hold(sample(), placed(baseline: each(401, 800)))
+}
+
+test "a line doesn't end inside a word or a number" {
+  phrases = sample().phrases
+  var spoiled = placed()
+  if each(true, false) {
+    spoiled.blocks[0].lines = [
+      line(phrases[0], 0, 2, 200, 50, 250),
+      line(phrases[0], 3, 7, 200, 50, 600),
+    ]
+  } else {
+    spoiled.blocks[1].lines = [
+      line(phrases[1], 0, 3, 100, 50, 800),
+      line(phrases[1], 4, 7, 100, 50, 950),
+    ]
+  }
+
+  expect not hold(sample(), spoiled)
+}
+
+test "no letter is lost, changed, moved or squeezed" {
+  var spoiled = placed()
+  match each(0..9) {
+    0 => _ = spoiled.blocks.pop()
+    1 => _ = spoiled.blocks[0].lines.pop()
+    2 => _ = spoiled.blocks[0].lines.remove(0)
+    3 => spoiled.blocks[0].lines[0] = line(sample().phrases[0], 0, 2, 200, 50, 250)
+    4 => spoiled.blocks[0].lines[0].marks[1].letter.text = "Q"
+    5 => spoiled.blocks[0].lines[0].marks[2].rect.right -= 1
+    6 => spoiled.blocks[0].lines[0].marks[2].rect.top += 1
+    7 => spoiled.blocks[0].lines[0].marks[2].rect.bottom -= 1
+    else => {
+      spoiled.blocks[0].lines[0].marks[2].rect.left += 1
+      spoiled.blocks[0].lines[0].marks[2].rect.right += 1
+    }
+  }
+
+  expect not hold(sample(), spoiled)
+}
