@@ -1,0 +1,132 @@
+import ./geometry { Rect }
+import ./obstacle { Obstacle }
+import ./rules
+import ./samples
+
+fn proposed(surface: Str, phrases: [Str]) -> List<Layout> {
+  propose(samples.brief_of(surface, 50, [], phrases), 200)
+}
+
+fn heights_in(found: Layout) -> List<Int> { found.blocks.map(block => Int(block.height)) }
+
+test "a single word is as tall as the board allows, and is offered once" {
+  expect proposed("rectangle 5000 500", ["1 BAR"]).map(found => heights_in(found)) == [[400]]
+}
+
+test "heights follow importance, whatever the order of the phrases" {
+  layouts = proposed("rectangle 2400 1200", ["5 GOD IS ABLE", "2 CHOP BAR", "9 OPEN", "5 FUFU"])
+  expect layouts.size >= 2
+  for found in layouts {
+    [motto, name, notice, dish] = heights_in(found) else panic("there are four phrases")
+    expect name > motto and motto == dish and dish > notice >= 40
+  }
+}
+
+test "a long telephone number doesn't hold down the name" {
+  heights = heights_in(proposed("rectangle 800 1500", ["1 BAR", "2 +233 24 412 3456"])[0])
+  expect heights[0] > 300 and heights[1] < 70
+}
+
+test "wording that can't be read from the road gets no layout" {
+  brief = samples.brief_of("rectangle 400 300", 50, [], ["1 +233 24 412 3456"])
+  expect propose(brief, 200).is_empty()
+  tallest = tallest_even_height(brief, 200, 10) else panic("it fits at some height")
+  expect not propose(Brief { ..brief, min_height: tallest }, 200).is_empty()
+  expect propose(Brief { ..brief, min_height: tallest + 1 }, 200).is_empty()
+  expect tallest_even_height(brief, 200, tallest + 1) is none
+}
+
+// ## Generated signs
+// These are judged by plain arithmetic on the real shapes, as well as by rules.stet.
+
+type Shape = rectangle | oval | arch | gable | notched
+type Tenths = Int where 0 <= it <= 9
+type Side = Int where 300 <= it <= 6_000
+data Blocker { left: Tenths, top: Tenths, width: Tenths, height: Tenths }
+
+const wordings: [Str] = [
+  "GOD IS ABLE",
+  "Q",
+  "ƐYƐ ADOM Ã JOY",
+  "CALL 024 412 3456 NOW",
+  "AVATAR WAY LTD.",
+  "024 412 3456 / 020 811 2233",
+  "A B C D E F G",
+  "KOFI & SONS",
+  "FUFU, BANKU, WAAKYE",
+  "I",
+]
+
+fn surface_of(shape: Shape, w: Int, h: Int) -> Text {
+  match shape {
+    :rectangle | :oval => "{shape.name} {w} {h}"
+    :arch | :gable => "{shape.name} {w} {h} {h / 2}"
+    :notched => "corners 0,0 {w / 2},{h / 2} {w},0 {w},{h} 0,{h}"
+  }
+}
+
+// Whether a point is on the surface. A curve is allowed half a millimeter.
+fn is_on(shape: Shape, w: Int, h: Int, x: Int, y: Int) -> Bool {
+  across = F64(max((2 * x - w).abs() - 1, 0)) / F64(w)
+  down = F64(max((2 * y - h).abs() - 1, 0)) / F64(h)
+  is_in_oval = across * across + down * down <= 1.000_001
+  0 <= x <= w and 0 <= y <= h and match shape {
+    :rectangle => true
+    :oval => is_in_oval
+    :arch => 2 * y >= h - 1 or is_in_oval
+    :gable => y * w >= (h / 2) * (2 * x - w).abs()
+    :notched => if x <= w / 2 {
+      y * (w / 2) >= (h / 2) * x
+    } else {
+      y * (w - w / 2) >= (h / 2) * (w - x)
+    }
+  }
+}
+
+test "every layout that's proposed keeps the rules" (
+  shape: Shape,
+  w: Side,
+  h: Side,
+  margin: Tenths,
+  blockers: [Blocker],
+  said: [(Tenths, Tenths)],
+) {
+  set_time_limit(120s)
+  phrases = (said.first_items(4) + [(0, 0)]).map(((rank, i)) => "{rank % 9 + 1} {wordings[i]}")
+  obstacles = blockers.first_items(3).map(b => {
+    "x {b.left * w / 10} {b.top * h / 10} {1 + b.width * w / 20} {1 + b.height * h / 20}"
+  })
+
+  brief = Brief {
+    ..samples.brief_of(surface_of(shape, w, h), 7 * margin, obstacles, phrases),
+    min_height: 15,
+  }
+
+  for found in propose(brief, 200) {
+    expect rules.hold(brief, found)
+    for i, block in found.blocks {
+      texts = block.lines.map(line => line.text())
+      expect texts.join(" ") == brief.phrases[i].text()
+      for number in ["024 412 3456", "020 811 2233"] {
+        expect texts.any(text => text.contains(number)) == phrases[i].contains(number)
+      }
+
+      for mark in block.lines.flat_map(line => line.marks) {
+        Rect { left, top, right, bottom } = mark.rect
+        m = brief.margin
+        for x in [left - m, (left + right) / 2, right + m] {
+          expect is_on(shape, w, h, x, top - m) and is_on(shape, w, h, x, bottom + m)
+        }
+
+        expect brief.obstacles.all(obstacle => distance(mark.rect, obstacle) >= m)
+      }
+    }
+  }
+}
+
+// How far apart the two are, across or down. It's negative if they overlap.
+fn distance(rect: Rect, obstacle: Obstacle) -> Int {
+  across = max(obstacle.left - rect.right, rect.left - obstacle.left - obstacle.width)
+  down = max(obstacle.top - rect.bottom, rect.top - obstacle.top - obstacle.height)
+  max(across, down)
+}
