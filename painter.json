@@ -1,4 +1,7 @@
 {
+  "mm_per_meter": 4,
+  "least_height": 15,
+  "line_gap": 220,
   "alphabet": {
     "gap": 120,
     "pairs": {

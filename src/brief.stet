@@ -8,7 +8,7 @@ import ./refusal { Refusal }
 const max_obstacles = 50
 const max_phrases = 20
 
-// All that a layout depends on. `min_height` is the least that can be read from the road.
+// All that a layout depends on.
 pub data Brief {
   outline: Outline,
   margin: Mm,
@@ -17,13 +17,27 @@ pub data Brief {
   phrases: List<Phrase>,
 }
 
+// How far away the road is, and the least height that can be read from there.
+pub data Road { distance: Distance, min_height: Mm }
+
 // The answers so far.
 pub data Draft {
   outline: Outline? = none,
   margin: Mm? = none,
   obstacles: List<Obstacle> = [],
-  distance: Distance? = none,
+  road: Road? = none,
   phrases: List<Phrase> = [],
+}
+
+// Returns none until every question has an answer.
+pub fn Draft.brief(self) -> Brief? {
+  Brief {
+    outline: try @outline,
+    margin: try @margin,
+    obstacles: @obstacles,
+    min_height: try @road?.min_height,
+    phrases: @phrases,
+  }
 }
 
 pub fn Draft.add_obstacle(edit self, take obstacle: Obstacle) {

@@ -1,13 +1,16 @@
 // The questions, and what each answer does. Every reply but the last ends with a line that begins
 // with "? " and asks the next question, and a refusal begins with "! ".
+import cores
 import unicode
-import ./brief { Draft }
+import ./brief { Draft, Road }
 import ./length
 import ./obstacle
+import ./order { Order }
 import ./outline
 import ./painter { Painter }
 import ./phrase
 import ./refusal { Refusal }
+import ./search
 import ./show
 
 table Topic | question: Str {
@@ -24,7 +27,7 @@ const help: Text = """
   While you're giving a list, remove NUMBER takes an item out, and
   replace NUMBER IMPORTANCE WORDS corrects a phrase. At any time you can type:
     change TOPIC    to go back to one of {Topic.all.map(topic => topic.name).join(", ")}
-    show            to see your answers
+    show            to see your order again
     letters         to see which letters the painter has
     new             to start another sign
     quit
@@ -32,8 +35,8 @@ const help: Text = """
   """
 
 pub type Dialogue {
-  draft: Draft = Draft {},
-  topics: List<Topic> = copy Topic.all,  // What's left to ask about, in order.
+  order: Order = Order.new(),
+  topics: List<Topic> = copy Topic.all,  // What's left to ask before the confirmations.
   pub readonly is_over: Bool = false,
 }
 
@@ -51,8 +54,13 @@ pub fn Dialogue.reply_to(edit self, line: Str, shop: Painter) -> Text {
 }
 
 fn Dialogue.question(self) -> Text {
-  topic = @topics.first() else return "? next: Type change and a topic, new or quit.\n"
-  "? {topic.name}: {topic.question}\n"
+  if @topics.first() is some(topic) { return "? {topic.name}: {topic.question}\n" }
+  match @order.stage {
+    :drafting => "{show.spelling(@order.draft)}? spelling: Is every letter right? Type yes or no.\n"
+    :choosing([]) => "? next: Type change wording, change distance or change margin to try again.\n"
+    :choosing(_) => "? layout: Type a layout's number to confirm it, or change and a topic.\n"
+    :confirmed(_) => "? next: Type new for another sign, change and a topic, or quit.\n"
+  }
 }
 
 fn Dialogue.act_on(edit self, line: Str, shop: Painter) -> Text {
@@ -62,8 +70,9 @@ fn Dialogue.act_on(edit self, line: Str, shop: Painter) -> Text {
     [] => ""
     ["help"] => help
     ["letters"] => show.letters(shop.alphabet)
-    ["show"] => show.answers(@draft)
-    ["change", name] => @return_to(name)
+    ["show"] => show.answers(@order.draft) + @outcome(shop)
+    ["change", name] =>
+      @return_to(Topic.from_name(name) else fail Refusal("Type help to see the topics."))
     ["new"] => {
       self = Dialogue.new()
       "Let's start another sign.\n"
@@ -72,28 +81,37 @@ fn Dialogue.act_on(edit self, line: Str, shop: Painter) -> Text {
       @is_over = true
       "Goodbye.\n"
     }
-    else => @answer(@topics.first() else fail Refusal("That isn't one of the choices."), line, shop)
+    else => if @topics.first() is some(topic) {
+      @answer(topic, line, shop)
+    } else {
+      @confirm(words, shop)
+    }
   }
 }
 
-fn Dialogue.return_to(edit self, name: Str) -> Text {
-  topic = Topic.from_name(name) else fail Refusal("That isn't a topic. Type help to list them.")
+fn Dialogue.return_to(edit self, topic: Topic) -> Text {
+  @order.revise(@order.draft)
   @topics.retain(other => other != topic)
   @topics.insert(0, topic)
-  show_topic(@draft, topic)
+  show_topic(@order.draft, topic)
 }
 
 fn Dialogue.answer(edit self, topic: Topic, line: Str, shop: Painter) -> Text {
   is_list = topic is :obstacles | :wording
   if is_list and unicode.trim(line).equals_no_case_ascii("done") {
-    if topic is :wording and @draft.phrases.is_empty() { fail Refusal("A sign needs a phrase.") }
+    if topic is :wording and @order.draft.phrases.is_empty() {
+      fail Refusal("A sign needs a phrase.")
+    }
+
     _ = @topics.remove(0)
     return ""
   }
 
-  record(edit @draft, topic, line, shop)
+  var draft = copy @order.draft
+  record(edit draft, topic, line, shop)
+  @order.revise(draft)
   if not is_list { _ = @topics.remove(0) }
-  show_topic(@draft, topic)
+  show_topic(@order.draft, topic)
 }
 
 fn record(edit draft: Draft, topic: Topic, line: Str, shop: Painter) {
@@ -103,7 +121,10 @@ fn record(edit draft: Draft, topic: Topic, line: Str, shop: Painter) {
   match (topic, words) {
     (:surface, _) => draft.outline = outline.read(words)
     (:margin, [word]) => draft.margin = length.read(word)
-    (:distance, [word]) => draft.distance = length.read_distance(word)
+    (:distance, [word]) => {
+      distance = length.read_distance(word)
+      draft.road = Road { distance, min_height: shop.readable_height(distance) }
+    }
     (:margin | :distance, _) => fail Refusal("Give one length, with no space before its unit.")
     (:obstacles, ["remove", number]) => draft.remove_obstacle(number)
     (:obstacles, _) => draft.add_obstacle(obstacle.read(words))
@@ -121,5 +142,47 @@ fn show_topic(draft: Draft, topic: Topic) -> Text {
     :obstacles => show.obstacles(draft)
     :distance => show.distance(draft)
     :wording => show.wording(draft)
+  }
+}
+
+// ## Confirming
+
+fn Dialogue.confirm(edit self, words: [Str], shop: Painter) -> Text {
+  match (@order.stage, words) {
+    (:drafting, ["yes"]) => @confirm_spelling(shop)
+    (:drafting, ["no"]) => @return_to(:wording)
+    (:choosing(_), [word]) if word.to_int() is some(number) and number >= 1 => {
+      if not @order.confirm_layout(number - 1) { fail Refusal("No layout has that number.") }
+      @outcome(shop)
+    }
+    else => fail Refusal("That isn't one of the choices.")
+  }
+}
+
+fn Dialogue.confirm_spelling(edit self, shop: Painter) -> Text {
+  brief = @order.draft.brief() else panic("every topic has been answered")
+  line_gap = shop.line_gap
+  layouts = cores.compute(() => search.propose(brief, line_gap)) else fail busy()
+  if not layouts.is_empty() {
+    @order.confirm_spelling(layouts)
+    return @outcome(shop)
+  }
+
+  least = shop.least_height
+  tallest = cores.compute(() => search.tallest_even_height(brief, line_gap, least)) else fail busy()
+  @order.confirm_spelling([])
+  show.no_fit(brief.min_height, tallest, shop)
+}
+
+fn busy() -> Refusal {
+  Refusal("The shop is too busy to lay that out. Please try again.")
+}
+
+// What the customer's confirmations have earned so far.
+fn Dialogue.outcome(self, shop: Painter) -> Text {
+  match @order.stage {
+    :drafting => ""
+    :choosing(layouts) => show.offer(layouts, shop)
+    :confirmed(_) => "Confirmed.\n"
   }
 }

@@ -31,7 +31,7 @@ test "the questions come in order, and the answers are shown back" {
     Surface: rectangle, 4000 mm wide and 3000 mm high
     Margin: 50 mm
     Obstacle 1: roller shutter, 1800 by 2100 mm, 600 from the left and 900 from the top
-    Distance: 20 m
+    Distance: 20 m, so letters are at least 80 mm high
     """)
 }
 
@@ -95,4 +95,62 @@ test "there's a limit on phrases" {
   var conversation = after(board)
   for _ in 0..20 { expect conversation.say(["1 A"]).starts_with("Phrase 1,") }
   expect conversation.say(["1 A"]).starts_with("! The most is 20 phrases.")
+}
+
+// ## Confirming
+
+fn at_spelling() -> Dialogue { after(board + ["1 Chop Bar", "2 Call 024 412 3456", "done"]) }
+
+test "the spelling is confirmed first, and then a layout" {
+  var conversation = at_spelling()
+  expect conversation.say([""]) == """
+    Please read this slowly. It's exactly what will be painted.
+        CHOP BAR
+        CALL 024 412 3456
+    This stays on one line: 024 412 3456
+    ? spelling: Is every letter right? Type yes or no.
+
+    """
+  expect conversation.say(["1"]).starts_with("! ")
+
+  offer = conversation.say(["YES"])
+  expect offer.starts_with("Layout 1\n") and asked(offer) == "layout"
+  expect conversation.say([each("yes", "0", "4", "-9223372036854775808")]).starts_with("! ")
+  expect conversation.order.stage is :choosing(_)
+
+  :choosing(layouts) = copy conversation.order.stage else panic("it's offering layouts")
+  expect asked(conversation.say(["2"])) == "next"
+  expect conversation.order.stage == :confirmed(layouts[1])
+}
+
+test "a wrong spelling goes back to the wording" {
+  var conversation = at_spelling()
+  expect asked(conversation.say(["no"])) == "wording"
+  expect conversation.say(["replace 1 1 Spot", "done"]).contains("    SPOT\n")
+}
+
+test "after any change, both are confirmed again" {
+  var conversation = at_spelling()
+  _ = conversation.say(["yes", "1"])
+  change = each(
+    "change surface;oval 3m 2m",
+    "change margin;60",
+    "change obstacles;lamp 0 0 9 9;done",
+    "change distance;10",
+    "change wording;remove 2;done",
+  )
+  expect asked(conversation.say(change.split(';').list())) == "spelling"
+  expect conversation.say(["1"]).starts_with("! ")
+  expect asked(conversation.say(["yes"])) == "layout"
+}
+
+// There are 560 mm between the margins. The number takes 559 at a height of 74, and 564 at 75.
+test "when the wording doesn't fit, the distance that's suggested works" {
+  var conversation = after(["rectangle 600 300", "20", "done", "50", "1 024 412 3456", "done"])
+  expect conversation.say(["yes"]).starts_with(
+    "! The wording doesn't fit in 200 mm letters. It fits in 74 mm letters, which read from 18 m."
+  )
+  expect conversation.say(["1"]).starts_with("! No layout has that number.")
+  expect asked(conversation.say(["change distance", "18", "yes"])) == "layout"
+  expect conversation.say(["change margin", "150", "yes"]).contains("smallest letters")
 }

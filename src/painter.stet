@@ -1,5 +1,22 @@
 // The painter's file, which is read once at startup.
 import json { Json }
-import ./alphabet { Alphabet }
+import ./alphabet { Alphabet, Extent }
+import ./length { Distance, Mm }
 
-pub data Painter is Json { alphabet: Alphabet }
+pub type Legibility = Int where 1 <= it <= 100
+pub type LeastHeight = Int where 5 <= it <= 1_000
+
+pub data Painter is Json {
+  mm_per_meter: Legibility,   // the height that a letter needs for each meter to its reader
+  least_height: LeastHeight,  // the smallest letter that the painter will paint, in millimeters
+  line_gap: Extent,           // between two lines, in thousandths of the taller one's height
+  alphabet: Alphabet,
+}
+
+// The height of the smallest letters that can be painted, and read from this far away.
+pub fn Painter.readable_height(self, distance: Distance) -> Mm {
+  Mm(max((distance * @mm_per_meter).ceil_div(1_000), @least_height))
+}
+
+// How many whole meters away letters of this height can be read.
+pub fn Painter.reach_in_meters(self, height: Mm) -> Int { height / @mm_per_meter }

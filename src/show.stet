@@ -1,7 +1,9 @@
 // What the customer reads. Each function returns whole lines.
 import ./alphabet { Alphabet }
 import ./brief { Draft }
-import ./length
+import ./layout { Layout }
+import ./length { Mm }
+import ./painter { Painter }
 
 pub fn surface(draft: Draft) -> Text {
   if draft.outline is some(shape) { "Surface: {shape.describe()}\n" } else { "" }
@@ -18,7 +20,8 @@ pub fn obstacles(draft: Draft) -> Text {
 }
 
 pub fn distance(draft: Draft) -> Text {
-  if draft.distance is some(mm) { "Distance: {length.in_meters(mm)}\n" } else { "" }
+  road = draft.road else return ""
+  "Distance: {length.in_meters(road.distance)}, so letters are at least {road.min_height} mm high\n"
 }
 
 pub fn wording(draft: Draft) -> Text {
@@ -36,4 +39,39 @@ pub fn answers(draft: Draft) -> Text {
 
 pub fn letters(known: Alphabet) -> Text {
   "The painter has {known.letters.keys().filter(letter => letter != " ").join(" ")}\n"
+}
+
+// The wording as it will be painted, and the numbers that were recognized in it.
+pub fn spelling(draft: Draft) -> Text {
+  var out = "Please read this slowly. It's exactly what will be painted.\n"
+  for phrase in draft.phrases { out.add("    {phrase.text()}\n") }
+  for phrase in draft.phrases {
+    for piece in phrase.pieces() {
+      text = alphabet.text_of(phrase.letters[piece.start..piece.end])
+      if text.has(' ') { out.add("This stays on one line: {text}\n") }
+    }
+  }
+
+  out
+}
+
+pub fn offer(layouts: [Layout], shop: Painter) -> Text {
+  var out = ""
+  for i, found in layouts {
+    out.add("Layout {i + 1}\n")
+    for block in found.blocks {
+      size = "{block.height} mm, reads from {shop.reach_in_meters(block.height)} m"
+      out.add("  {block.lines.map(line => line.text()).join(" | ")}  ({size})\n")
+    }
+  }
+
+  out
+}
+
+// `tallest` is the height at which the wording does fit, if there's one.
+pub fn no_fit(min_height: Mm, tallest: Mm?, shop: Painter) -> Text {
+  height =
+    tallest else return "! The wording doesn't fit, even in the painter's smallest letters.\n"
+  reach = shop.reach_in_meters(height)
+  "! The wording doesn't fit in {min_height} mm letters. It fits in {height} mm letters, which read from {reach} m.\n"
 }
