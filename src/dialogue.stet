@@ -160,7 +160,7 @@ fn Dialogue.confirm(edit self, words: [Str], shop: Painter) -> Text {
 }
 
 fn Dialogue.confirm_spelling(edit self, shop: Painter) -> Text {
-  brief = @order.draft.brief() else panic("every topic has been answered")
+  brief = @order.brief()
   line_gap = shop.line_gap
   layouts = cores.compute(() => search.propose(brief, line_gap)) else fail busy()
   if not layouts.is_empty() {
@@ -182,7 +182,7 @@ fn busy() -> Refusal {
 fn Dialogue.outcome(self, shop: Painter) -> Text {
   match @order.stage {
     :drafting => ""
-    :choosing(layouts) => show.offer(layouts, shop)
+    :choosing(layouts) => show.offer(@order.brief(), layouts, shop)
     :confirmed(_) => "Confirmed.\n"
   }
 }

@@ -1,5 +1,5 @@
 // An order, and how much of it the customer has confirmed. Other modules can't write its fields.
-import ./brief { Draft }
+import ./brief { Brief, Draft }
 import ./layout { Layout }
 import ./rules
 
@@ -10,12 +10,16 @@ pub type Order { pub readonly draft: Draft = Draft {}, pub readonly stage: Stage
 
 pub fn Order.new() -> Order { Order {} }
 
+pub fn Order.brief(self) -> Brief {
+  @draft.brief() else panic("the spelling is only asked about after the other questions")
+}
+
 // Any change takes back both confirmations.
 pub fn Order.revise(edit self, take draft: Draft) { self = Order { draft, stage: :drafting } }
 
 // Confirms the spelling, and offers the layouts that the search proposed for it.
 pub fn Order.confirm_spelling(edit self, take layouts: List<Layout>) {
-  brief = @draft.brief() else panic("the spelling is only asked about after the other questions")
+  brief = @brief()
   if not layouts.all(layout => rules.hold(brief, layout)) { panic("a layout breaks a rule") }
   @stage = :choosing(layouts)
 }

@@ -1,9 +1,10 @@
 // What the customer reads. Each function returns whole lines.
 import ./alphabet { Alphabet }
-import ./brief { Draft }
+import ./brief { Brief, Draft }
 import ./layout { Layout }
 import ./length { Mm }
 import ./painter { Painter }
+import ./sketch
 
 pub fn surface(draft: Draft) -> Text {
   if draft.outline is some(shape) { "Surface: {shape.describe()}\n" } else { "" }
@@ -55,10 +56,10 @@ pub fn spelling(draft: Draft) -> Text {
   out
 }
 
-pub fn offer(layouts: [Layout], shop: Painter) -> Text {
+pub fn offer(brief: Brief, layouts: [Layout], shop: Painter) -> Text {
   var out = ""
   for i, found in layouts {
-    out.add("Layout {i + 1}\n")
+    out.add("Layout {i + 1}\n{sketch.draw(brief, found)}")
     for block in found.blocks {
       size = "{block.height} mm, reads from {shop.reach_in_meters(block.height)} m"
       out.add("  {block.lines.map(line => line.text()).join(" | ")}  ({size})\n")
