@@ -27,6 +27,8 @@ pub data Alphabet is Json { letters: Map<Text, Glyph>, gap: Extent, pairs: Map<T
 // A letter of some wording, with the gap that it keeps from the letter before it.
 pub data Letter { text: Text, glyph: Glyph, gap: Gap }
 
+pub fn Letter.is_space(self) -> Bool { @text == " " }
+
 fn is_one_letter(text: Str) -> Bool {
   unicode.grapheme_count(text) == 1 and unicode.nfc(text) == text
 }

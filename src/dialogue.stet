@@ -3,6 +3,7 @@
 import cores
 import unicode
 import ./brief { Draft, Road }
+import ./chalk
 import ./length
 import ./obstacle
 import ./order { Order }
@@ -183,6 +184,6 @@ fn Dialogue.outcome(self, shop: Painter) -> Text {
   match @order.stage {
     :drafting => ""
     :choosing(layouts) => show.offer(@order.brief(), layouts, shop)
-    :confirmed(_) => "Confirmed.\n"
+    :confirmed(chosen) => chalk.sheet(chosen)
   }
 }

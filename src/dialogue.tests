@@ -119,7 +119,9 @@ test "the spelling is confirmed first, and then a layout" {
   expect conversation.order.stage is :choosing(_)
 
   :choosing(layouts) = copy conversation.order.stage else panic("it's offering layouts")
-  expect asked(conversation.say(["2"])) == "next"
+  marks = conversation.say(["2"])
+  expect marks.starts_with(chalk.sheet(layouts[1])) and asked(marks) == "next"
+  expect conversation.say(["show"]).ends_with(marks)
   expect conversation.order.stage == :confirmed(layouts[1])
 }
 

@@ -29,7 +29,7 @@ pub fn Phrase.text(self) -> Text { alphabet.text_of(@letters) }
 
 // Whether a line may end just before `at`. The space there is then left out.
 pub fn Phrase.can_break_at(self, at: Size) -> Bool {
-  at < @letters.size and @letters[at].text == " " and not phone.is_inside_number(@letters, at)
+  at < @letters.size and @letters[at].is_space() and not phone.is_inside_number(@letters, at)
 }
 
 pub fn Phrase.pieces(self) -> List<Piece> {
