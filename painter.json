@@ -2,6 +2,16 @@
   "mm_per_meter": 4,
   "least_height": 15,
   "line_gap": 220,
+  "rates": {
+    "coats": 2,
+    "square_meters_per_liter": 10,
+    "tin_ml": 250,
+    "tin_price": 38.00,
+    "setup_minutes": 45,
+    "minutes_per_letter": 4,
+    "minutes_per_square_meter": 40,
+    "price_per_hour": 35.00
+  },
   "alphabet": {
     "gap": 120,
     "pairs": {

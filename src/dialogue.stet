@@ -184,6 +184,6 @@ fn Dialogue.outcome(self, shop: Painter) -> Text {
   match @order.stage {
     :drafting => ""
     :choosing(layouts) => show.offer(@order.brief(), layouts, shop)
-    :confirmed(chosen) => chalk.sheet(chosen)
+    :confirmed(chosen) => chalk.sheet(chosen) + show.price(chosen, shop.rates)
   }
 }

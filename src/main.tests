@@ -1,4 +1,5 @@
 // These tests run the real main on a simulated network and clock.
+import tasks
 import server/scenarios { checkpoint, send_sigterm, start, wait, write_bytes }
 import ./samples
 
@@ -65,5 +66,38 @@ test "the server doesn't start with a bad painter's file" {
     since = checkpoint()
     start([])
     expect since.exit_codes() == [2]
+  })
+}
+
+// The letters cover 61,440 + 48,640 + 57,200 square mm, and take 45 + 3 * 4 + 14 minutes.
+test "a whole order, from the surface to the price" {
+  with_server(() => {
+    _ = send("ama", "rectangle 5m 500\n50\ndone\n20\n1 bar\ndone\nyes\n")
+    expect send("ama", "1\n") == """
+      Chalk marks, in mm from the left and from the top of the surface
+      Line 1: BAR
+        Rule lines at 50 and 450, for letters 400 high.
+        letter  left  right  top  bottom
+        B       2042   2298   50     450
+        A       2346   2650   50     450
+        R       2698   2958   50     450
+      Paint: 34 ml for 2 coats, so 1 tin of 250 ml: GHS 38.00
+      Labor: 1 h 11 min for 3 letters: GHS 41.42
+      Total: GHS 79.42
+      ? next: Type new for another sign, change and a topic, or quit.
+
+      """
+  })
+}
+
+test "customers who order at the same time each get their own sign" {
+  with_server(() => {
+    names = ["AMA", "KOFI", "ESI"]
+    replies = simulate(only: [], () => tasks.map(names, name => {
+      _ = send(name, "rectangle 900 200\n20\ndone\n5\n1 {name}\ndone\nyes\n")
+      send(name, "1\n")
+    }))
+
+    for i, reply in replies { expect reply.contains("Line 1: {names[i]}\n") }
   })
 }

@@ -1,6 +1,7 @@
 // The painter's file, which is read once at startup.
 import json { Json }
 import ./alphabet { Alphabet, Extent }
+import ./estimate { Rates }
 import ./length { Distance, Mm }
 
 pub type Legibility = Int where 1 <= it <= 100
@@ -10,6 +11,7 @@ pub data Painter is Json {
   mm_per_meter: Legibility,   // the height that a letter needs for each meter to its reader
   least_height: LeastHeight,  // the smallest letter that the painter will paint, in millimeters
   line_gap: Extent,           // between two lines, in thousandths of the taller one's height
+  rates: Rates,
   alphabet: Alphabet,
 }
 

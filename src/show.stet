@@ -1,6 +1,7 @@
 // What the customer reads. Each function returns whole lines.
 import ./alphabet { Alphabet }
 import ./brief { Brief, Draft }
+import ./estimate { Rates }
 import ./layout { Layout }
 import ./length { Mm }
 import ./painter { Painter }
@@ -75,4 +76,18 @@ pub fn no_fit(min_height: Mm, tallest: Mm?, shop: Painter) -> Text {
     tallest else return "! The wording doesn't fit, even in the painter's smallest letters.\n"
   reach = shop.reach_in_meters(height)
   "! The wording doesn't fit in {min_height} mm letters. It fits in {height} mm letters, which read from {reach} m.\n"
+}
+
+pub fn price(confirmed: Layout, rates: Rates) -> Text {
+  work = estimate.work_in(confirmed)
+  cost = estimate.of(work, rates)
+  coats = rates.coats.with_noun("coat", "coats")
+  tins = "{cost.tins.with_noun("tin", "tins")} of {rates.tin_ml} ml"
+  time = "{cost.minutes / 60} h {cost.minutes % 60} min"
+  """
+    Paint: {cost.paint_ml} ml for {coats}, so {tins}: GHS {cost.paint}
+    Labor: {time} for {work.letters.with_noun("letter", "letters")}: GHS {cost.labor}
+    Total: GHS {cost.total}
+
+    """
 }
