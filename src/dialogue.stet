@@ -50,6 +50,9 @@ pub fn Dialogue.greeting(self) -> Text {
 pub fn Dialogue.refuse(self, reason: Str) -> Text { "! {reason}\n{@question()}" }
 
 pub fn Dialogue.reply_to(edit self, line: Str, shop: Painter) -> Text {
+  claim never uses chalk.sheet except [Dialogue.outcome]
+  claim never uses show.price except [Dialogue.outcome]
+
   reply = @act_on(line, shop) catch refusal { return @refuse(refusal.reason) }
   if @is_over { reply } else { reply + @question() }
 }
@@ -181,6 +184,9 @@ fn busy() -> Refusal {
 
 // What the customer's confirmations have earned so far.
 fn Dialogue.outcome(self, shop: Painter) -> Text {
+  claim before chalk.sheet(layout) { @order.stage == :confirmed(layout) }
+  claim before show.price(layout, _) { @order.stage == :confirmed(layout) }
+
   match @order.stage {
     :drafting => ""
     :choosing(layouts) => show.offer(@order.brief(), layouts, shop)

@@ -49,6 +49,16 @@ pub fn work_in(confirmed: Layout) -> Work {
 }
 
 pub fn of(work: Work, rates: Rates) -> Estimate {
+  // The tins that are charged for hold enough for every coat, and one fewer wouldn't.
+  spec square_mm_per_tin = rates.tin_ml * rates.square_meters_per_liter * 1_000
+  claim result.tins * square_mm_per_tin >= work.square_mm * rates.coats
+  claim (result.tins - 1) * square_mm_per_tin < work.square_mm * rates.coats
+
+  // The price is those tins and the time that's quoted, rounded up by less than a pesewa.
+  claim result.paint.units == result.tins * rates.tin_price.units
+  claim 0 <= 60 * result.labor.units - result.minutes * rates.price_per_hour.units < 60
+  claim result.total == result.paint + result.labor and result.total >= 0
+
   coated_mm = work.square_mm * rates.coats
   paint_ml = coated_mm.ceil_div(1_000 * rates.square_meters_per_liter)
   tins = paint_ml.ceil_div(rates.tin_ml)

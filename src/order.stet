@@ -7,6 +7,24 @@ import ./rules
 pub type Stage = drafting | choosing(List<Layout>) | confirmed(Layout)
 
 pub type Order { pub readonly draft: Draft = Draft {}, pub readonly stage: Stage = :drafting }
+  // Whatever is on offer or confirmed keeps the rules for the answers as they are now.
+  claim match @stage {
+    :drafting => true
+    :choosing(layouts) => every layout in layouts { suits(@draft, layout) }
+    :confirmed(layout) => suits(@draft, layout)
+  }
+
+  // Nothing is confirmed unless it was on offer, and a change of answers takes back everything.
+  claim every method {
+    if @draft != old @draft { @stage is :drafting }
+      and if @stage is :confirmed(layout) {
+        old @stage == @stage or (old @stage is :choosing(layouts) and layouts.has(layout))
+      }
+  }
+
+spec fn suits(draft: Draft, layout: Layout) -> Bool {
+  draft.brief() is some(brief) and rules.hold(brief, layout)
+}
 
 pub fn Order.new() -> Order { Order {} }
 
@@ -26,6 +44,9 @@ pub fn Order.confirm_spelling(edit self, take layouts: List<Layout>) {
 
 // Returns false if no layout with that index is on offer.
 pub fn Order.confirm_layout(edit self, index: Int) -> Bool {
+  claim result == (old @stage is :choosing(offered) and 0 <= index < offered.size)
+  claim if result and old @stage is :choosing(offered) { @stage == :confirmed(offered[index]) }
+
   :choosing(layouts) = @stage else return false
   @stage = :confirmed(copy layouts.get(index) else return false)
   true

@@ -17,6 +17,8 @@ pub data Painter is Json {
 
 // The height of the smallest letters that can be painted, and read from this far away.
 pub fn Painter.readable_height(self, distance: Distance) -> Mm {
+  claim result * 1_000 >= distance * @mm_per_meter and result >= @least_height
+
   Mm(max((distance * @mm_per_meter).ceil_div(1_000), @least_height))
 }
 
