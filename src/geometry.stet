@@ -1,4 +1,6 @@
 // Exact tests on points, rectangles and polygons. x runs from the left, and y down from the top.
+import ./crossing
+import ./harm
 import ./length { Mm }
 
 pub data Point { x: Mm, y: Mm }
@@ -49,6 +51,9 @@ pub fn Rect.overlaps(self, other: Rect) -> Bool {
 
 // Whether the edge stays out of the rectangle. It may touch it.
 pub fn Edge.misses(self, rect: Rect) -> Bool {
+  claim if result { harm.keeps_away(rect, 0, self) }
+
+  proof crossing.no_point_inside(self, rect)
   if max(@from.x, @to.x) <= rect.left or min(@from.x, @to.x) >= rect.right { return true }
   if max(@from.y, @to.y) <= rect.top or min(@from.y, @to.y) >= rect.bottom { return true }
 

@@ -1,6 +1,7 @@
 // Finds the spaces that are inside a telephone number. It errs toward finding too many, since
 // keeping a date on one line does less harm than breaking a number.
 import ./alphabet { Letter }
+import ./harm
 
 // A Ghanaian number has this many digits after its 0 or +233.
 const digits_in_number = 9
@@ -8,6 +9,11 @@ const digits_in_number = 9
 // Whether the space at `at` has part of one number on each side.
 pub fn is_inside_number(letters: [Letter], at: Size) -> Bool {
   require at < letters.size
+  claim every first in 0..at {
+    every last in at..letters.size {
+      if harm.is_number(letters, first, last) { result }
+    }
+  }
 
   var start = at, end = at
   while start > 0 and continues_number(letters, start - 1) { start -= 1 }

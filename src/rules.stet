@@ -3,11 +3,25 @@
 import ./alphabet { at_height }
 import ./brief { Brief }
 import ./geometry { Rect }
+import ./harm
 import ./layout { Block, Layout, Line, Mark }
 import ./length { Mm }
 import ./phrase { Phrase }
 
 pub fn hold(brief: Brief, layout: Layout) -> Bool {
+  claim if result { layout.blocks.size == brief.phrases.size }
+  claim if result {
+    every i, block in layout.blocks {
+      harm.loses_no_letter(block, brief.phrases[i])
+        and harm.adds_no_letter(block, brief.phrases[i])
+        and harm.breaks_no_number(block, brief.phrases[i])
+        and harm.paints_only_clear_places(block, brief)
+        and harm.is_readable(block, brief)
+    }
+  }
+
+  claim if result { harm.upstages_nothing(layout.blocks, brief.phrases) }
+
   layout.blocks.size == brief.phrases.size
     and every i, block in layout.blocks {
       spells(block, brief.phrases[i]) and block.height >= brief.min_height and fits(block, brief)
@@ -18,14 +32,31 @@ pub fn hold(brief: Brief, layout: Layout) -> Bool {
 
 // The lines hold all of the phrase's letters in order, and end only where a line may end.
 fn spells(block: Block, phrase: Phrase) -> Bool {
+  claim if result { harm.loses_no_letter(block, phrase) }
+  claim if result { harm.adds_no_letter(block, phrase) }
+  claim if result { harm.breaks_no_number(block, phrase) }
+
   lines = block.lines
-  lines.size > 0
-    and lines[0].start == 0
-    and lines[lines.size - 1].end() == phrase.letters.size
-    and lines.all(line => copies_from(line, phrase))
-    and every i in 1..lines.size {
-      lines[i].start == lines[i - 1].end() + 1 and phrase.can_break_at(lines[i - 1].end())
+  var next = 0  // where the next line has to start
+  for n, line in lines {
+    invariant next == if n == 0 { 0 } else { lines[n - 1].start + lines[n - 1].marks.size + 1 }
+    invariant every at in 0..min(next - 1, phrase.letters.size) {
+      phrase.letters[at].text == " "
+        or any k in 0..n { lines[k].start <= at < lines[k].start + lines[k].marks.size }
     }
+
+    invariant every k in 0..n {
+      copies_from(lines[k], phrase)
+        and (lines[k].start == 0 or phrase.can_break_at(lines[k].start - 1))
+        and (k == 0 or lines[k - 1].start + lines[k - 1].marks.size < lines[k].start)
+    }
+
+    if line.start != next or not copies_from(line, phrase) { return false }
+    if n > 0 and not phrase.can_break_at(line.start - 1) { return false }
+    next = line.end() + 1
+  }
+
+  next == phrase.letters.size + 1
 }
 
 fn copies_from(line: Line, phrase: Phrase) -> Bool {
@@ -34,6 +65,9 @@ fn copies_from(line: Line, phrase: Phrase) -> Bool {
 }
 
 fn fits(block: Block, brief: Brief) -> Bool {
+  claim if result { harm.paints_only_clear_places(block, brief) }
+  claim if result and block.height >= brief.min_height { harm.is_readable(block, brief) }
+
   block.lines.all(line => {
     is_spaced(line, block.height) and line.marks.all(mark => {
       is_true_to_size(mark, line.baseline, block.height) and is_clear(mark.rect, brief)
@@ -58,6 +92,14 @@ fn is_true_to_size(mark: Mark, baseline: Int, height: Mm) -> Bool {
 }
 
 fn is_clear(rect: Rect, brief: Brief) -> Bool {
+  claim if result {
+    every obstacle in brief.obstacles { harm.keeps_off(rect, brief.margin, obstacle) }
+  }
+
+  claim if result {
+    every edge in brief.outline.edges { harm.keeps_away(rect, brief.margin, edge) }
+  }
+
   with_margin = rect.grown(brief.margin)
   geometry.encloses(brief.outline.edges, with_margin)
     and not brief.obstacles.any(obstacle => obstacle.rect().overlaps(with_margin))
@@ -65,6 +107,7 @@ fn is_clear(rect: Rect, brief: Brief) -> Bool {
 
 fn respects_ranks(blocks: [Block], phrases: [Phrase]) -> Bool {
   require blocks.size == phrases.size
+  claim if result { harm.upstages_nothing(blocks, phrases) }
 
   every i in 0..blocks.size {
     every j in 0..blocks.size {

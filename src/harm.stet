@@ -1,0 +1,99 @@
+// What must never happen to a sign, said without the code's own tests. `rules.hold` is proved to
+// rule each of these out.
+import ./alphabet { Letter }
+import ./brief { Brief }
+import ./geometry { Edge, Rect }
+import ./layout { Block }
+import ./obstacle { Obstacle }
+import ./phrase { Phrase }
+
+// Every letter of the phrase is on some line. Only a space may be left out.
+pub spec fn loses_no_letter(block: Block, phrase: Phrase) -> Bool {
+  every at, letter in phrase.letters {
+    letter.text == " "
+      or any line in block.lines { line.start <= at < line.start + line.marks.size }
+  }
+}
+
+// Each line is a stretch of the phrase, and comes after the stretch on the line above.
+pub spec fn adds_no_letter(block: Block, phrase: Phrase) -> Bool {
+  every n, line in block.lines {
+    line.start + line.marks.size <= phrase.letters.size
+      and (n == 0 or block.lines[n - 1].start + block.lines[n - 1].marks.size < line.start)
+      and every i, mark in line.marks { mark.letter == phrase.letters[line.start + i] }
+  }
+}
+
+// No line begins partway through a telephone number.
+pub spec fn breaks_no_number(block: Block, phrase: Phrase) -> Bool {
+  every line in block.lines {
+    every first in 0..line.start {
+      every last in line.start..phrase.letters.size { not is_number(phrase.letters, first, last) }
+    }
+  }
+}
+
+// The letters from `first` through `last` are digits, and what people write between digits.
+pub spec fn is_number(letters: [Letter], first: Int, last: Int) -> Bool {
+  0 <= first <= last < letters.size
+    and is_numeral(letters[first].text)
+    and is_numeral(letters[last].text)
+    and every at in first..=last {
+      is_numeral(letters[at].text) or letters[at].text is " " | "-" | "." | "(" | ")"
+    }
+}
+
+spec fn is_numeral(text: Str) -> Bool { text.size == 1 and '0' <= text[0] <= '9' }
+
+pub spec fn paints_only_clear_places(block: Block, brief: Brief) -> Bool {
+  every line in block.lines {
+    every mark in line.marks {
+      (every obstacle in brief.obstacles { keeps_off(mark.rect, brief.margin, obstacle) })
+        and every edge in brief.outline.edges { keeps_away(mark.rect, brief.margin, edge) }
+    }
+  }
+}
+
+// No square millimeter of the obstacle is in the letter or its margin.
+pub spec fn keeps_off(letter: Rect, margin: Int, obstacle: Obstacle) -> Bool {
+  every x in obstacle.left..obstacle.left + obstacle.width {
+    every y in obstacle.top..obstacle.top + obstacle.height {
+      not (letter.left - margin <= x < letter.right + margin
+        and letter.top - margin <= y < letter.bottom + margin)
+    }
+  }
+}
+
+// No point of the edge is in the letter or its margin.
+pub spec fn keeps_away(letter: Rect, margin: Int, edge: Edge) -> Bool {
+  every a: Int {
+    every b: Int {
+      not (a >= 0 and b >= 0 and a + b > 0 and is_within(letter, margin, edge, a, b))
+    }
+  }
+}
+
+// This is about the point that's `b / (a + b)` of the way along the edge.
+pub spec fn is_within(letter: Rect, margin: Int, edge: Edge, a: Int, b: Int) -> Bool {
+  (letter.left - margin) * (a + b)
+      < a * edge.from.x + b * edge.to.x
+      < (letter.right + margin) * (a + b)
+    and (letter.top - margin) * (a + b)
+      < a * edge.from.y + b * edge.to.y
+      < (letter.bottom + margin) * (a + b)
+}
+
+pub spec fn is_readable(block: Block, brief: Brief) -> Bool {
+  every line in block.lines {
+    every mark in line.marks { mark.rect.bottom - mark.rect.top >= brief.min_height }
+  }
+}
+
+// A phrase that's taller than another is at least as important.
+pub spec fn upstages_nothing(blocks: [Block], phrases: [Phrase]) -> Bool {
+  blocks.size == phrases.size and every i, taller in blocks {
+    every j, shorter in blocks {
+      if taller.height > shorter.height { phrases[i].rank <= phrases[j].rank }
+    }
+  }
+}
