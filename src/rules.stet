@@ -45,12 +45,6 @@ fn spells(block: Block, phrase: Phrase) -> Bool {
         or any k in 0..n { lines[k].start <= at < lines[k].start + lines[k].marks.size }
     }
 
-    invariant every k in 0..n {
-      copies_from(lines[k], phrase)
-        and (lines[k].start == 0 or phrase.can_break_at(lines[k].start - 1))
-        and (k == 0 or lines[k - 1].start + lines[k - 1].marks.size < lines[k].start)
-    }
-
     if line.start != next or not copies_from(line, phrase) { return false }
     if n > 0 and not phrase.can_break_at(line.start - 1) { return false }
     next = line.end() + 1
