@@ -12,6 +12,7 @@ pub const options: listener.Options = listener.Options {
   request_read_timeout: 5m,
   shutdown_timeout: 4s,
   files_per_connection: 0,
+  memory_per_connection: 4 << 20,  // The largest order holds over 2 MB, and more as it's laid out.
   limits: tasks.Limits { cpu: :per_slice(10s), memory: 32 << 20 },
 }
 

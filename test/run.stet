@@ -1,8 +1,10 @@
-// Runs the built server on real sockets.
+// Runs the built server on real sockets, with the largest orders that it takes and with many
+// customers at once.
 import exec
 import io
 import net
 import settings
+import tasks
 
 const painter_file: [u8] = embed "../painter.json"
 
@@ -10,22 +12,57 @@ fn main() {
   program = Env.get("PROGRAM") else panic("PROGRAM isn't set")
   port = settings.port("PORT") else panic("PORT isn't set")
   io.save("painter.json", painter_file)
-  command = exec.any_program(program, ["--listen", "127.0.0.1:{port}", "--painter", "painter.json"])
-  :started(server) = exec.start(command, exec.Start { output: :pipe, error: :inherit })
-    else panic("the server didn't start")
+  flags: List<Text> = ["--listen", "127.0.0.1:{port}", "--painter", "painter.json"]
+  :started(server) = exec.start(exec.any_program(program, flags), exec.Start {
+    output: :pipe,
+    error: :inherit,
+  }) else panic("the server didn't start")
+
   if Exec.stream(server, :output)?.next() is none { panic("the server didn't start") }
 
-  transcript = converse(port, "rectangle 900 600\n")
-  if not transcript.contains("900 mm wide") { panic("the surface wasn't taken") }
+  for surface in ["rectangle 100m 100m", "oval 100m 100m", comb()] {
+    started = Clock.monotonic()
+    check_order(port, largest_order(surface), letters: 20 * 100)
+    Console.print("the largest order took {Clock.monotonic() - started}")
+  }
+
+  _ = tasks.map_index(100, i => {
+    wording = "1 Chop Bar\n2 Tel 024 412 {1_000 + i}"
+    check_order(port, "arch 2400 1200 300\n50\ndone\n20\n{wording}\ndone\n", letters: 20)
+  })
 
   if exec.stop(server, :term, 10s) is not :exited(0) { panic("the server didn't stop cleanly") }
 }
 
-// Sends all of the answers, and returns all that the server says.
-fn converse(port: net.Port, answers: Str) -> Text {
+// It has 50 obstacles, and 20 phrases of 100 words in all nine ranks.
+fn largest_order(surface: Str) -> Text {
+  var answers = "{surface}\n10\n"
+  for i in 0..50 {
+    answers.add("pipe {1_000 + 1_900 * i} {60_000 + 100 * i} 100 39000\n")
+  }
+
+  answers.add("done\n1\n")
+  for i in 0..20 { answers.add("{i % 9 + 1}{" W".repeat(100)}\n") }
+  answers + "done\n"
+}
+
+// An outline with 100 corners, nearly all of them on long teeth.
+fn comb() -> Text {
+  teeth =
+    List.filled_by(98, i => "{100_000 - 1_000 * i},{if i % 2 == 0 { 100_000 } else { 30_000 }}")
+  "corners 0,0 100000,0 {teeth.join(" ")}"
+}
+
+// Gives the answers and confirms the first layout.
+fn check_order(port: net.Port, answers: Str, letters: Int) {
   client = net.connect("127.0.0.1", port)
-  client.add("{answers}quit\n".bytes)
-  var transcript = List<u8>()
-  while client.next() is some(bytes) { transcript.extend(bytes) }
-  transcript.utf8_lossy()
+  client.add("{answers}yes\n1\nquit\n".bytes)
+  var received = List<u8>()
+  while client.next() is some(bytes) { received.extend(bytes) }
+
+  transcript = received.utf8_lossy()
+  if transcript.contains("\n! ")
+      or not transcript.contains(" for {letters.with_commas()} letters: ") {
+    panic("the order wasn't priced: {transcript.last_bytes(500)}")
+  }
 }
