@@ -22,6 +22,11 @@ type Amount = Decimal(3)
 
 // Reads a length such as "2400", "2.4m" or "8ft", to the nearest millimeter.
 pub fn read(word: Str) -> Mm {
+  // Whoever types 2.4 means meters or feet, and a shutter that's taken as 2 mm gets painted over.
+  if word.has('.') and Amount.read(word) is not none {
+    fail Refusal("Give \"{word}\" a unit, as in {word}m or {word}ft.")
+  }
+
   Mm.of(read_mm(word, :mm)) else fail Refusal("\"{word}\" is more than {max_mm / 1_000} m.")
 }
 

@@ -35,7 +35,8 @@ test "a line that can't be read is refused, and the question is asked again" {
     expect send("ama", "x".repeat(5_000) + "\n")
       .starts_with("! That line is over 4096 bytes long.\n? surface:")
     expect send("ama", [0xff, '\n']).starts_with("! That line isn't UTF-8 text.\n? surface:")
-    expect send("ama", "rectangle 2.4 1.2\n").starts_with("! 2 mm is too small.")
+    expect send("ama", "rectangle 2.4 1.2\n").starts_with("! Give \"2.4\" a unit")
+    expect send("ama", "rectangle 2 1\n").starts_with("! 2 mm is too small.")
   })
 }
 
