@@ -156,3 +156,55 @@ test "when the wording doesn't fit, the distance that's suggested works" {
   expect asked(conversation.say(["change distance", "18", "yes"])) == "layout"
   expect conversation.say(["change margin", "150", "yes"]).contains("smallest letters")
 }
+
+// ## Any customer
+
+table Move        | line: Str {
+  yes             | "yes"
+  no              | "no"
+  done            | "done"
+  choose          | "1"
+  look            | "show"
+  remove          | "remove 1"
+  add_phrase      | "2 Waakye 055 123 4567"
+  correct_phrase  | "replace 1 3 Spot"
+  add_obstacle    | "vent 900 400 300 300"
+  give_surface    | "oval 2m 1m"
+  give_length     | "30"
+  change_surface  | "change surface"
+  change_margin   | "change margin"
+  change_obstacle | "change obstacles"
+  change_distance | "change distance"
+  change_wording  | "change wording"
+}
+
+// This judges by the transcript alone.
+test "what's chalked is the spelling that was last read out and confirmed" (moves: [Move]) {
+  set_time_limit(120s)
+  var conversation = at_spelling(), confirmed: Text? = none, has_chosen = false
+  var reply = conversation.say([""])
+  for move in moves.first_items(20) + [Move.done, Move.yes, Move.choose] {
+    question = asked(reply)
+    if question == "spelling" and move is :yes { confirmed = words_after("    ", reply) }
+    if question == "layout" and move is :choose { has_chosen = true }
+    if move.line.starts_with("change") { (confirmed, has_chosen) = (none, false) }
+
+    reply = conversation.say([move.line])
+    if reply.contains("Chalk marks") or reply.contains("GHS") {
+      expect has_chosen and confirmed == words_after("Line ", reply)
+    }
+  }
+}
+
+// Joins the wording from each line that has this prefix, without any label before it.
+fn words_after(prefix: Str, reply: Str) -> Text {
+  lines = reply.lines().filter(line => line.starts_with(prefix))
+  lines.map(line => copy (line.cut(':').1 else line).trim()).join(" ")
+}
+
+test "any line at any question gets a reply that ends with a question" (line: Text, given: u8) {
+  answers = board + ["1 Bar", "done", "yes", "1"]
+  var conversation = after(answers.first_items(given % 9))
+  reply = conversation.say([line])
+  expect conversation.is_over or not asked(reply).is_empty()
+}
