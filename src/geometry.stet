@@ -57,6 +57,7 @@ pub fn Edge.misses(self, rect: Rect) -> Bool {
   if max(@from.x, @to.x) <= rect.left or min(@from.x, @to.x) >= rect.right { return true }
   if max(@from.y, @to.y) <= rect.top or min(@from.y, @to.y) >= rect.bottom { return true }
 
+  // Otherwise all four corners have to be on one side of it. An edge of no length has no sides.
   a = @side_of(rect.left, rect.top)
   b = @side_of(rect.right, rect.top)
   c = @side_of(rect.left, rect.bottom)

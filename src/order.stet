@@ -14,12 +14,14 @@ pub type Order { pub readonly draft: Draft = Draft {}, pub readonly stage: Stage
     :confirmed(layout) => suits(@draft, layout)
   }
 
-  // Nothing is confirmed unless it was on offer, and a change of answers takes back everything.
+  // A change of answers takes back both confirmations.
+  claim every method { @draft == old @draft or @stage is :drafting }
+
+  // Nothing is confirmed unless it was on offer.
   claim every method {
-    if @draft != old @draft { @stage is :drafting }
-      and if @stage is :confirmed(layout) {
-        old @stage == @stage or (old @stage is :choosing(layouts) and layouts.has(layout))
-      }
+    if @stage is :confirmed(layout) {
+      old @stage == @stage or (old @stage is :choosing(layouts) and layouts.has(layout))
+    }
   }
 
 spec fn suits(draft: Draft, layout: Layout) -> Bool {
@@ -32,7 +34,6 @@ pub fn Order.brief(self) -> Brief {
   @draft.brief() else panic("the spelling is only asked about after the other questions")
 }
 
-// Any change takes back both confirmations.
 pub fn Order.revise(edit self, take draft: Draft) { self = Order { draft, stage: :drafting } }
 
 // Confirms the spelling, and offers the layouts that the search proposed for it.
