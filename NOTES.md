@@ -4,7 +4,7 @@
 - **Are orders kept?** The spec doesn't say so, and they aren't. An order lasts as long as its connection, so the painter keeps the printed marks.
 - **Must every phrase read from the road, or only the main one?** Every phrase must. If that can't be done, the customer is told from how far the wording could be read, and no layout is offered.
 - **Does the price cover the background?** No. It covers the lettering, on a surface that's ready for it.
-- **What is a telephone number?** Any digits that have only spaces, hyphens, dots, brackets or a plus between them. That also keeps dates and the like on one line, which does less harm than breaking a number.
+- **What is a telephone number?** Any digits that have only spaces, hyphens, dots, brackets or a plus between them. A slash is part of the number too, unless nine digits follow it. That also keeps dates and the like on one line, which does less harm than breaking a number.
 
 ## What must always hold
 1. The sign says exactly what I confirmed, in the order that I gave it.
@@ -16,3 +16,17 @@
 7. The paint that's estimated is enough for the letters, and the price is the paint plus the labor.
 
 ## Other rules
+- Each phrase starts on a new line, and a line ends only at a space. Words are never hyphenated or squeezed.
+- Phrases of equal importance have the same height. Only the order of the importances matters, and not how far apart their numbers are.
+- A less important phrase may be as tall as a more important one when both are at the least readable height.
+- Lines run from top to bottom, one at each level. Beside an obstacle, a line uses just one side of it.
+- The margin is measured across and down from a letter's rectangle, so it's a little wider along a slope or a curve. Obstacles get the same margin.
+- A curve is followed by straight edges just inside it, to within half a millimeter.
+- The search cuts the height into at most 400 rows, so wording that needs the very last millimeters may be said not to fit.
+- Two telephone numbers with only a space or a hyphen between them stay on one line. A comma, a slash or a word between them lets them part.
+- Letter widths and gaps are rounded up to whole millimeters.
+- A surface is at least 50 mm each way. An outline can't touch or cross itself, and has a corner at X = 0 and one at Y = 0.
+- A length with a decimal point needs a unit, except for the distance to the road.
+- An obstacle that starts beyond the surface is refused. Obstacles stay where they are when the surface is changed.
+- Paint is charged by the whole tin, and labor by the minute, rounded up to a pesewa.
+- A line that's over 4,096 bytes or isn't UTF-8 is refused, and the question is asked again. A connection is closed after an hour of silence.

@@ -1,2 +1,74 @@
 # Signboard Chalk Marks
-A TCP dialogue that fits a customer's wording onto a hand-painted sign.
+A TCP dialogue that fits a customer's wording onto a hand-painted sign. It asks about the surface, its obstacles and the wording, and offers up to three layouts that read from the road. Once the customer has confirmed the spelling and a layout, it gives the painter chalk marks for each letter, and a price.
+
+    stet build
+    tmp/main --listen 127.0.0.1:9000 --painter painter.json
+
+Then connect with any line-based client, such as `nc 127.0.0.1 9000`. There's no sign-in, and nothing is saved.
+
+## The dialogue
+Each answer is one line of UTF-8. Each reply ends with a question, as `? topic: …`, and a refusal begins with `! `. These answers make a whole order:
+
+| Question | Answers | |
+|-|-|-|
+| surface | `rectangle 3m 1m` | or `oval W H`, `arch W H RISE`, `gable W H RISE`, or `corners X,Y X,Y …` for any shape |
+| margin | `50` | kept from the edges and from obstacles |
+| obstacles | `shutter 2200 300 800 700`, `done` | a name, then left, top, width and height |
+| distance | `20` | meters to the road |
+| wording | `1 Chop Bar`, `2 024 412 3456`, `done` | each phrase after its importance, from 1 (the most) to 9 |
+| spelling | `yes` | or `no` |
+| layout | `1` | the number of the layout to confirm |
+
+After `yes` come the layouts, and after `1` the marks and the price. In part:
+
+    Layout 1
+      ................................................................
+      . C     H     O     P           B     A     R .#################
+      ...............................................#################
+      ...   0  2  4     4  1  2     3  4  5  6    ...#################
+      CHOP BAR  (360 mm, reads from 90 m)
+      024 412 3456  (252 mm, reads from 63 m)
+
+    Line 1: CHOP BAR
+      Rule lines at 117 and 477, for letters 360 high.
+      letter  left  right  top  bottom
+      C         51    296  117     477
+      H        340    578  117     477
+
+    Paint: 98 ml for 2 coats, so 1 tin of 250 ml: GHS 38.00
+    Labor: 2 h 32 min for 17 letters: GHS 88.67
+    Total: GHS 126.67
+
+Lengths are in millimeters unless they end in `cm`, `m`, `in` or `ft`, and positions are from the left and the top. At any time you can type `help`, `show`, `letters`, `change TOPIC`, `new` or `quit`. In a list, `remove 2` takes out an item, and `replace 2 1 New words` corrects a phrase.
+
+An order may have sides of up to 100 m, 100 corners, 50 obstacles, and 20 phrases of 200 letters each.
+
+## The painter's file
+painter.json is a sample with made-up measurements and rates, for a painter to replace with their own. It has capitals, with those of Twi, Ga and Ewe. A small letter that isn't in the file becomes its capital, before the spelling is confirmed.
+
+| Field | Meaning |
+|-|-|
+| `mm_per_meter` | the height that a letter needs for each meter to its reader |
+| `least_height` | the smallest letter that the painter will paint, in mm |
+| `line_gap` | the gap between lines |
+| `alphabet.letters` | each letter's `width`, any `rise` above the capitals or `drop` below the baseline, and the percentage of its rectangle that's `ink`. The space is a letter too |
+| `alphabet.gap`, `alphabet.pairs` | the usual gap between letters, and the pairs that have their own. A negative gap overlaps them |
+| `rates` | the coats, the paint's coverage, the size and price of a tin, the minutes that the work takes, and the price of an hour, in cedis |
+
+Widths, rises, drops and gaps are in thousandths of a capital's height.
+
+## What's proved, checked and tested
+**Checked on every order.** The search for a layout isn't proved. Each layout that it proposes goes through src/rules.stet, and one that failed would end the connection before it was shown. It's proved that an order holds no layout that hasn't passed for its current answers, and that in a layout which passes:
+- each phrase has all of its letters, in order, and no others
+- no letter comes within the margin of an obstacle or an edge of the outline
+- a less important phrase is never taller than a more important one
+- no line begins between two digits that have only digits, spaces, hyphens, dots or brackets between them
+- no letter is under the height that was worked out for the road.
+
+The check also covers the painter's widths and gaps, that lines run down the surface without overlapping, and that letters are on the inner side of the outline. That it gets those right is only tested.
+
+**Proved.**
+- Chalk marks and a price are only worked out for the confirmed layout, which was one of those on offer. Changing an answer takes back both confirmations.
+- The tins that are charged for cover every coat of the letters' area, and one fewer wouldn't. The total is those tins plus the quoted time at the hourly price. Working out the area and the time is only tested.
+
+**Only tested.** Reading the answers, which answer confirms what, turning curves into outlines, telephone numbers with a plus, a slash or a long dash, that a layout is found when one fits, and all that's printed, including the sketches and the table of marks. test/run.stet runs the largest orders, and 100 customers at once, through the built server.
