@@ -102,3 +102,14 @@ test "customers who order at the same time each get their own sign" {
     for i, reply in replies { expect reply.contains("Line 1: {names[i]}\n") }
   })
 }
+
+test "the order in README.md stops a margin short of its shutter" {
+  with_server(() => {
+    _ = send("ama", "rectangle 3m 1m\n50\nshutter 2200 300 800 700\ndone\n20\n")
+    offer = send("ama", "1 Chop Bar\n2 024 412 3456\ndone\nyes\n")
+    expect offer.contains("CHOP BAR  (360 mm, reads from 90 m)")
+
+    marks = send("ama", "1\n")
+    expect marks.contains("R       1914   2148  117     477") and marks.contains("GHS 126.67")
+  })
+}
