@@ -4,7 +4,7 @@
 - **Are orders kept?** The spec doesn't say so, and they aren't. An order lasts as long as its connection, so the painter keeps the printed marks.
 - **Must every phrase read from the road, or only the main one?** Every phrase must. If that can't be done, the customer is told from how far the wording could be read, and no layout is offered.
 - **Does the price cover the background?** No. It covers the lettering, on a surface that's ready for it.
-- **What is a telephone number?** Any digits that have only spaces, hyphens, dots, brackets or a plus between them. A slash is part of the number too, unless nine digits follow it. That also keeps dates and the like on one line, which does less harm than breaking a number.
+- **What is a telephone number?** Any digits that have only spaces, dashes of any length, dots, brackets or a plus between them. A slash is part of the number too, unless it has at least nine digits on each side, and those after it begin with 0 or a plus. That also keeps dates and the like on one line, which does less harm than breaking a number.
 
 ## What must always hold
 1. The sign says exactly what I confirmed, in the order that I gave it.
@@ -23,7 +23,7 @@
 - The margin is measured across and down from a letter's rectangle, so it's a little wider along a slope or a curve. Obstacles get the same margin.
 - A curve is followed by straight edges just inside it, to within half a millimeter.
 - The search cuts the height into at most 400 rows, so wording that needs the very last millimeters may be said not to fit.
-- Two telephone numbers with only a space or a hyphen between them stay on one line. A comma, a slash or a word between them lets them part.
+- Two telephone numbers with only a space or a dash between them stay on one line. A comma or a word between them lets them part, and so does a slash if the second begins with 0 or a plus.
 - Letter widths and gaps are rounded up to whole millimeters.
 - A surface is at least 50 mm each way. An outline can't touch or cross itself, and has a corner at X = 0 and one at Y = 0.
 - A length with a decimal point needs a unit, except for the distance to the road.

@@ -23,19 +23,37 @@ pub fn is_inside_number(letters: [Letter], at: Size) -> Bool {
     and letters[at..end].any(letter => is_digit(letter) or letter.text == ")")
 }
 
-// A slash separates two whole numbers, but belongs to a number such as 024 412 3456 / 7.
 fn continues_number(letters: [Letter], at: Size) -> Bool {
-  is_number_part(letters[at])
-    or (letters[at].text == "/" and not starts_with_whole_number(letters[at + 1..]))
+  is_number_part(letters[at]) or (letters[at].text == "/" and not parts_numbers(letters, at))
 }
 
-fn starts_with_whole_number(letters: [Letter]) -> Bool {
-  end = letters.find_where(letter => not is_number_part(letter)) else letters.size
-  letters[..end].count(letter => is_digit(letter)) >= digits_in_number
+// A slash separates two whole numbers, but belongs to one such as 024 412 3456 / 7 or
+// +233 / 24 412 3456. The second number has to begin as one does, since the digits after
+// 030 / may run on into something else.
+fn parts_numbers(letters: [Letter], slash: Size) -> Bool {
+  require slash < letters.size
+
+  var start = slash, end = slash + 1
+  while start > 0 and is_number_part(letters[start - 1]) { start -= 1 }
+  while end < letters.size and is_number_part(letters[end]) { end += 1 }
+
+  after = letters[slash + 1..end]
+  has_enough_digits(letters[start..slash])
+    and has_enough_digits(after)
+    and after.first_where(letter => is_digit(letter) or letter.text == "+")?.text is some("0" | "+")
+}
+
+fn has_enough_digits(letters: [Letter]) -> Bool {
+  letters.count(letter => is_digit(letter)) >= digits_in_number
 }
 
 fn is_number_part(letter: Letter) -> Bool {
-  is_digit(letter) or letter.text is " " | "-" | "–" | "." | "(" | ")" | "+"
+  is_digit(letter) or is_dash(letter) or letter.text is " " | "." | "(" | ")" | "+"
+}
+
+// A painter's file may have any of Unicode's hyphens and dashes, or its minus sign.
+fn is_dash(letter: Letter) -> Bool {
+  letter.text is "-" | "\u{2010}" | "\u{2011}" | "\u{2012}" | "–" | "—" | "\u{2015}" | "\u{2212}"
 }
 
 fn is_digit(letter: Letter) -> Bool { letter.text.size == 1 and letter.text[0].is_digit() }

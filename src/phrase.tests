@@ -35,8 +35,29 @@ test "a telephone number is one piece, however it's written" {
 
 test "a line may end between two numbers that are told apart" {
   expect breaks_in("024 412 3456 / 020 811 2233") == "024 412 3456 /|020 811 2233"
+  expect breaks_in("24 412 3456 / +233 20 811 2233") == "24 412 3456 /|+233 20 811 2233"
+  expect breaks_in("024 412 3456 / (030) 277 1234") == "024 412 3456 /|(030) 277 1234"
   expect breaks_in("024 412 3456, 020 811 2233") == "024 412 3456,|020 811 2233"
   expect breaks_in("024 412 3456 OR 020 811 2233") == "024 412 3456|OR|020 811 2233"
 }
 
 expect breaks_in("PSALM 23 CHOP BAR - EST. 1998") == "PSALM|23|CHOP|BAR -|EST.|1998"
+
+test "a slash inside a number doesn't part it, whatever digits come next" {
+  number = each(
+    "+233 / 24 412 3456",
+    "+233 / 024 412 3456",
+    "030 / 277 1234 - 024 412 3456",
+    "024 / 412 3456 - 020 / 811 2233 - 055 / 123 4567",
+  )
+  expect breaks_in("CALL {number} NOW") == "CALL|{number}|NOW"
+}
+
+expect breaks_in("030 / 277 1234 24 HOURS") == "030 / 277 1234 24|HOURS"
+
+test "any dash that a painter has can be part of a number" {
+  dash = each("\u{2010}", "\u{2011}", "\u{2012}", "\u{2014}", "\u{2015}", "\u{2212}")
+  var known = samples.shop().alphabet
+  known.letters[dash] = alphabet.Glyph { width: 900, ink: 16 }
+  expect read(["1", "0244", dash, "123456"], known).pieces().size == 1
+}
