@@ -62,7 +62,7 @@ Widths, rises, drops and gaps are in thousandths of a capital's height.
 - each phrase has all of its letters, in order, and no others
 - no letter comes within the margin of an obstacle or an edge of the outline
 - a less important phrase is never taller than a more important one
-- no line begins between two digits that have only digits, spaces, hyphens, dots or brackets between them
+- no line begins inside a telephone number, which may have spaces, dashes, dots, brackets, a plus or a slash. A slash can only end a line between two whole numbers, as NOTES.md defines them
 - no letter is under the height that was worked out for the road.
 
 The check also covers the painter's widths and gaps, that lines run down the surface without overlapping, and that letters are on the inner side of the outline. That it gets those right is only tested.
@@ -71,4 +71,4 @@ The check also covers the painter's widths and gaps, that lines run down the sur
 - Chalk marks and a price are only worked out for the confirmed layout, which was one of those on offer. Changing an answer takes back both confirmations.
 - The tins that are charged for cover every coat of the letters' area, and one fewer wouldn't. The total is those tins plus the quoted time at the hourly price. Working out the area and the time is only tested.
 
-**Only tested.** Reading the answers and passing them to the check, which answer confirms what, turning curves into outlines, telephone numbers with a plus, a slash or a long dash, that a layout is found when one fits, and all that's printed, including the sketches and the table of marks. test/run.stet runs the largest orders, and 100 customers at once, through the built server.
+**Only tested.** Reading the answers and passing them to the check, which answer confirms what, turning curves into outlines, that a layout is found when one fits, and all that's printed, including the sketches and the table of marks. test/run.stet runs the largest orders, and 100 customers at once, through the built server.

@@ -33,14 +33,55 @@ pub spec fn breaks_no_number(block: Block, phrase: Phrase) -> Bool {
   }
 }
 
-// The letters from `first` through `last` are digits, and what people write between digits.
-pub spec fn is_number(letters: [Letter], first: Int, last: Int) -> Bool {
-  0 <= first <= last < letters.size
-    and is_numeral(letters[first].text)
-    and is_numeral(letters[last].text)
-    and every at in first..=last {
-      is_numeral(letters[at].text) or letters[at].text is " " | "-" | "." | "(" | ")"
+// A phrase with too few digits for two numbers isn't broken at a slash between them either.
+pub spec fn breaks_no_lone_number(block: Block, phrase: Phrase) -> Bool {
+  digits_in(phrase.letters) >= 18 or every line in block.lines {
+    every first in 0..line.start {
+      every last in line.start..phrase.letters.size {
+        not looks_like_number(phrase.letters, first, last)
+      }
     }
+  }
+}
+
+// The letters from `first` through `last` are written as a telephone number, or a part of one.
+pub spec fn is_number(letters: [Letter], first: Int, last: Int) -> Bool {
+  looks_like_number(letters, first, last) and every at in first..=last {
+    letters[at].text != "/" or not is_between_numbers(letters, at)
+  }
+}
+
+// These letters are digits and what people write around digits, with any slashes.
+pub spec fn looks_like_number(letters: [Letter], first: Int, last: Int) -> Bool {
+  0 <= first <= last < letters.size
+    and (is_numeral(letters[first].text) or letters[first].text is "+" | "(")
+    and (is_numeral(letters[last].text) or letters[last].text == ")")
+    and every at in first..=last { goes_in_number(letters[at].text) or letters[at].text == "/" }
+}
+
+// A whole number ends before `at`, and one that begins with 0 or a plus comes after it.
+pub spec fn is_between_numbers(letters: [Letter], at: Int) -> Bool {
+  0 <= at < letters.size
+    and (any start in 0..at { is_whole_number(letters, start, at) })
+    and (any end in at + 1..=letters.size { is_whole_number(letters, at + 1, end) })
+    and any lead in at + 1..letters.size {
+      letters[lead].text is "0" | "+"
+        and every k in at + 1..lead { not is_numeral(letters[k].text) }
+    }
+}
+
+pub spec fn is_whole_number(letters: [Letter], start: Int, end: Int) -> Bool {
+  0 <= start <= end <= letters.size
+    and digits_in(letters[start..end]) >= 9
+    and every at in start..end { goes_in_number(letters[at].text) }
+}
+
+pub spec fn digits_in(letters: [Letter]) -> Int { letters.count(letter => is_numeral(letter.text)) }
+
+spec fn goes_in_number(text: Str) -> Bool {
+  is_numeral(text)
+    or text is " " | "." | "(" | ")" | "+" | "-" | "–" | "—"
+    or text is "\u{2010}" | "\u{2011}" | "\u{2012}" | "\u{2015}" | "\u{2212}"
 }
 
 spec fn is_numeral(text: Str) -> Bool { text.size == 1 and '0' <= text[0] <= '9' }

@@ -15,6 +15,15 @@ pub fn is_inside_number(letters: [Letter], at: Size) -> Bool {
     }
   }
 
+  // Wording that has too few digits for two numbers is never parted at a slash.
+  claim if harm.digits_in(letters) < 18 {
+    every first in 0..at {
+      every last in at..letters.size {
+        if harm.looks_like_number(letters, first, last) { result }
+      }
+    }
+  }
+
   var start = at, end = at
   while start > 0 and continues_number(letters, start - 1) { start -= 1 }
   while end < letters.size and continues_number(letters, end) { end += 1 }
@@ -32,18 +41,25 @@ fn continues_number(letters: [Letter], at: Size) -> Bool {
 // 030 / may run on into something else.
 fn parts_numbers(letters: [Letter], slash: Size) -> Bool {
   require slash < letters.size
+  claim if result {
+    harm.is_between_numbers(letters, slash) and harm.digits_in(letters) >= 18
+  }
 
   var start = slash, end = slash + 1
   while start > 0 and is_number_part(letters[start - 1]) { start -= 1 }
   while end < letters.size and is_number_part(letters[end]) { end += 1 }
 
   after = letters[slash + 1..end]
+  prove if has_enough_digits(letters[start..slash]) { harm.is_whole_number(letters, start, slash) }
+  prove if has_enough_digits(after) { harm.is_whole_number(letters, slash + 1, end) }
   has_enough_digits(letters[start..slash])
     and has_enough_digits(after)
     and after.first_where(letter => is_digit(letter) or letter.text == "+")?.text is some("0" | "+")
 }
 
 fn has_enough_digits(letters: [Letter]) -> Bool {
+  claim result == (harm.digits_in(letters) >= 9)
+
   letters.count(letter => is_digit(letter)) >= digits_in_number
 }
 

@@ -15,6 +15,7 @@ pub fn hold(brief: Brief, layout: Layout) -> Bool {
       harm.loses_no_letter(block, brief.phrases[i])
         and harm.adds_no_letter(block, brief.phrases[i])
         and harm.breaks_no_number(block, brief.phrases[i])
+        and harm.breaks_no_lone_number(block, brief.phrases[i])
         and harm.paints_only_clear_places(block, brief)
         and harm.is_readable(block, brief)
     }
@@ -35,6 +36,7 @@ fn spells(block: Block, phrase: Phrase) -> Bool {
   claim if result { harm.loses_no_letter(block, phrase) }
   claim if result { harm.adds_no_letter(block, phrase) }
   claim if result { harm.breaks_no_number(block, phrase) }
+  claim if result { harm.breaks_no_lone_number(block, phrase) }
 
   lines = block.lines
   var next = 0  // where the next line has to start
