@@ -3,6 +3,7 @@
 ## Open questions about the spec
 - **Are orders kept?** The spec doesn't say so, and they aren't. An order lasts as long as its connection, so the painter keeps the printed marks.
 - **Must every phrase read from the road, or only the main one?** Every phrase must. If that can't be done, the customer is told from how far the wording could be read, and no layout is offered.
+- **Do accents and tails count toward a phrase's height?** No. A phrase's height is that of its capitals, both for importance and for reading from the road. So where two phrases are about the same height, an Ã or a Q in the lesser one can reach further than the other's letters.
 - **Does the price cover the background?** No. It covers the lettering, on a surface that's ready for it.
 - **What is a telephone number?** Any digits that have only spaces, dashes of any length, dots, brackets or a plus between them. A slash is part of the number too, unless it has at least nine digits on each side, and those after it begin with 0 or a plus. That also keeps dates and the like on one line, which does less harm than breaking a number.
 

@@ -3,7 +3,7 @@
 import ./alphabet { Letter }
 import ./brief { Brief }
 import ./geometry { Edge, Rect }
-import ./layout { Block }
+import ./layout { Block, Mark }
 import ./obstacle { Obstacle }
 import ./phrase { Phrase }
 
@@ -124,9 +124,57 @@ pub spec fn is_within(letter: Rect, margin: Int, edge: Edge, a: Int, b: Int) -> 
       < (letter.bottom + margin) * (a + b)
 }
 
+// Each letter stands on its line's baseline at the block's height, with the painter's own width,
+// accent, tail and gap. So the heights that are quoted are those that are chalked.
+pub spec fn distorts_no_letter(block: Block) -> Bool {
+  every line in block.lines {
+    every i, mark in line.marks {
+      glyph = mark.letter.glyph
+      mark.rect.top == line.baseline - block.height - scaled(glyph.rise, block.height)
+        and mark.rect.bottom == line.baseline + scaled(glyph.drop, block.height)
+        and mark.rect.right == mark.rect.left + scaled(glyph.width, block.height)
+        and (i == 0
+          or mark.rect.left == line.marks[i - 1].rect.right + scaled(mark.letter.gap, block.height))
+    }
+  }
+}
+
+// So many thousandths of a height, rounded up to a millimeter.
+spec fn scaled(thousandths: Int, height: Int) -> Int {
+  (thousandths * height + 999).floor_div(1_000)
+}
+
+// The height of the rectangle that's chalked, less any accent or tail.
+spec fn body_height(mark: Mark, block: Block) -> Int {
+  mark.rect.bottom
+    - mark.rect.top
+    - scaled(mark.letter.glyph.rise, block.height)
+    - scaled(mark.letter.glyph.drop, block.height)
+}
+
+// An accent or a tail doesn't make a letter easier to read, so it isn't counted.
 pub spec fn is_readable(block: Block, brief: Brief) -> Bool {
   every line in block.lines {
-    every mark in line.marks { mark.rect.bottom - mark.rect.top >= brief.min_height }
+    every mark in line.marks { body_height(mark, block) >= brief.min_height }
+  }
+}
+
+// No letter is chalked taller than any letter of a more important phrase.
+pub spec fn upstages_no_letter(blocks: [Block], phrases: [Phrase]) -> Bool {
+  blocks.size == phrases.size and every i, lesser in blocks {
+    every j, greater in blocks {
+      if phrases[i].rank > phrases[j].rank { is_no_taller(lesser, greater) }
+    }
+  }
+}
+
+spec fn is_no_taller(lesser: Block, greater: Block) -> Bool {
+  every line in lesser.lines {
+    every other in greater.lines {
+      every small in line.marks {
+        every large in other.marks { body_height(small, lesser) <= body_height(large, greater) }
+      }
+    }
   }
 }
 

@@ -17,11 +17,13 @@ pub fn hold(brief: Brief, layout: Layout) -> Bool {
         and harm.breaks_no_number(block, brief.phrases[i])
         and harm.breaks_no_lone_number(block, brief.phrases[i])
         and harm.paints_only_clear_places(block, brief)
+        and harm.distorts_no_letter(block)
         and harm.is_readable(block, brief)
     }
   }
 
   claim if result { harm.upstages_nothing(layout.blocks, brief.phrases) }
+  claim if result { harm.upstages_no_letter(layout.blocks, brief.phrases) }
 
   layout.blocks.size == brief.phrases.size
     and every i, block in layout.blocks {
@@ -62,6 +64,7 @@ fn copies_from(line: Line, phrase: Phrase) -> Bool {
 
 fn fits(block: Block, brief: Brief) -> Bool {
   claim if result { harm.paints_only_clear_places(block, brief) }
+  claim if result { harm.distorts_no_letter(block) }
   claim if result and block.height >= brief.min_height { harm.is_readable(block, brief) }
 
   block.lines.all(line => {
