@@ -3,7 +3,7 @@
 import ./alphabet { Letter }
 import ./brief { Brief }
 import ./geometry { Edge, Rect }
-import ./layout { Block, Mark }
+import ./layout { Block, Line, Mark }
 import ./obstacle { Obstacle }
 import ./phrase { Phrase }
 
@@ -21,6 +21,34 @@ pub spec fn adds_no_letter(block: Block, phrase: Phrase) -> Bool {
     line.start + line.marks.size <= phrase.letters.size
       and (n == 0 or block.lines[n - 1].start + block.lines[n - 1].marks.size < line.start)
       and every i, mark in line.marks { mark.letter == phrase.letters[line.start + i] }
+  }
+}
+
+// Each letter begins and ends to the right of all that come before it in its line.
+pub spec fn reads_rightward(block: Block) -> Bool {
+  every line in block.lines {
+    every i, later in line.marks {
+      every k in 0..i {
+        line.marks[k].rect.left < later.rect.left and line.marks[k].rect.right < later.rect.right
+      }
+    }
+  }
+}
+
+// Each line is wholly below all that come before it, in its own phrase or an earlier one.
+pub spec fn reads_downward(blocks: [Block]) -> Bool {
+  every i, block in blocks {
+    every n, line in block.lines {
+      (every k in 0..n { is_above(block.lines[k], line) }) and every j in 0..i {
+        every earlier in blocks[j].lines { is_above(earlier, line) }
+      }
+    }
+  }
+}
+
+pub spec fn is_above(upper: Line, lower: Line) -> Bool {
+  every a in upper.marks {
+    every b in lower.marks { a.rect.bottom <= b.rect.top }
   }
 }
 

@@ -14,6 +14,7 @@ pub fn hold(brief: Brief, layout: Layout) -> Bool {
     every i, block in layout.blocks {
       harm.loses_no_letter(block, brief.phrases[i])
         and harm.adds_no_letter(block, brief.phrases[i])
+        and harm.reads_rightward(block)
         and harm.breaks_no_number(block, brief.phrases[i])
         and harm.breaks_no_lone_number(block, brief.phrases[i])
         and harm.paints_only_clear_places(block, brief)
@@ -22,6 +23,7 @@ pub fn hold(brief: Brief, layout: Layout) -> Bool {
     }
   }
 
+  claim if result { harm.reads_downward(layout.blocks) }
   claim if result { harm.upstages_nothing(layout.blocks, brief.phrases) }
   claim if result { harm.upstages_no_letter(layout.blocks, brief.phrases) }
 
@@ -30,7 +32,7 @@ pub fn hold(brief: Brief, layout: Layout) -> Bool {
       spells(block, brief.phrases[i]) and block.height >= brief.min_height and fits(block, brief)
     }
     and respects_ranks(layout.blocks, brief.phrases)
-    and runs_downward(layout.blocks.flat_map(block => block.lines))
+    and runs_downward(layout.blocks)
 }
 
 // The lines hold all of the phrase's letters in order, and end only where a line may end.
@@ -65,6 +67,7 @@ fn copies_from(line: Line, phrase: Phrase) -> Bool {
 fn fits(block: Block, brief: Brief) -> Bool {
   claim if result { harm.paints_only_clear_places(block, brief) }
   claim if result { harm.distorts_no_letter(block) }
+  claim if result { harm.reads_rightward(block) }
   claim if result and block.height >= brief.min_height { harm.is_readable(block, brief) }
 
   block.lines.all(line => {
@@ -76,8 +79,17 @@ fn fits(block: Block, brief: Brief) -> Bool {
 
 // Each letter is to the right of the one before it, at the painter's gap.
 fn is_spaced(line: Line, height: Mm) -> Bool {
+  claim if result {
+    every i, later in line.marks {
+      every k in 0..i {
+        line.marks[k].rect.left < later.rect.left and line.marks[k].rect.right < later.rect.right
+      }
+    }
+  }
+
   every i in 1..line.marks.size {
     line.marks[i].rect.left > line.marks[i - 1].rect.left
+      and line.marks[i].rect.right > line.marks[i - 1].rect.right
       and line.marks[i].rect.left - line.marks[i - 1].rect.right
         == at_height(line.marks[i].letter.gap, height)
   }
@@ -115,11 +127,37 @@ fn respects_ranks(blocks: [Block], phrases: [Phrase]) -> Bool {
   }
 }
 
-// Each line is wholly below the one before it.
-fn runs_downward(lines: [Line]) -> Bool {
-  every i in 1..lines.size {
-    lines[i - 1].marks.all(upper => {
-      lines[i].marks.all(lower => upper.rect.bottom <= lower.rect.top)
-    })
+// Each line is wholly below those before it.
+fn runs_downward(blocks: [Block]) -> Bool {
+  claim if result { harm.reads_downward(blocks) }
+
+  var reached = 0  // the lowest that any letter has come so far
+  for i, block in blocks {
+    invariant harm.reads_downward(blocks[..i])
+    invariant every j in 0..i {
+      every line in blocks[j].lines { ends_by(line, reached) }
+    }
+
+    spec start = reached
+    for n, line in block.lines {
+      invariant reached >= start
+      invariant every k in 0..n { ends_by(block.lines[k], reached) }
+      invariant every m in 0..n {
+        every mark in block.lines[m].marks { mark.rect.top >= start }
+      }
+
+      invariant every m in 0..n {
+        every k in 0..m { harm.is_above(block.lines[k], block.lines[m]) }
+      }
+
+      if line.marks.any(mark => mark.rect.top < reached) { return false }
+      for mark in line.marks { reached = max(reached, mark.rect.bottom) }
+    }
   }
+
+  true
+}
+
+spec fn ends_by(line: Line, bottom: Int) -> Bool {
+  every mark in line.marks { mark.rect.bottom <= bottom }
 }

@@ -39,6 +39,23 @@ test "lines don't overlap or change places" {
   expect not hold(sample(), placed(baseline: each(401, 800)))
 }
 
+test "a phrase isn't above the one before it" {
+  var spoiled = placed()
+  spoiled.blocks[1].lines = [line(sample().phrases[1], 0, 7, 100, 700, each(150, 699))]
+  expect not hold(sample(), spoiled)
+  spoiled.blocks[1].lines = [line(sample().phrases[1], 0, 7, 100, 700, 700)]
+  expect hold(sample(), spoiled)
+}
+
+// J is 480 wide and Y is 700, and the painter's file can't overlap two letters by that much.
+test "no gap puts a letter at or behind the one before it" {
+  (at, gap, is_good) = each((1, -475, true), (1, -480, false), (2, -695, true), (2, -700, false))
+  var brief = sample(), tight = placed()
+  brief.phrases[0].letters[at].gap = alphabet.Gap(gap)
+  tight.blocks[0].lines[0] = line(brief.phrases[0], 0, 3, 200, 50, 250)
+  expect hold(brief, tight) == is_good
+}
+
 test "a line doesn't end inside a word or a number" {
   phrases = sample().phrases
   var spoiled = placed()
