@@ -61,13 +61,11 @@ Widths, rises, drops and gaps are in thousandths of a capital's height.
 **Checked on every order.** The search for a layout isn't proved. Each layout that it proposes goes through src/rules.stet, and one that failed would end the connection before it was shown. It's proved that an order holds no layout that hasn't passed for its current answers, and that in a layout which passes:
 - each phrase has all of its letters, in order, and no others
 - letters run from left to right, and each line is wholly below all that come before it
-- no letter comes within the margin of an obstacle or an edge of the outline
+- every letter is inside the outline, and none comes within the margin of an obstacle or an edge
 - each letter is chalked on its baseline at its phrase's height, with the width, accent, tail and gap that it was spelled with
 - no letter is chalked taller than any letter of a more important phrase, leaving aside accents and tails
 - no line begins inside a telephone number, which may have spaces, dashes, dots, brackets, a plus or a slash. A slash can only end a line between two whole numbers, as NOTES.md defines them
 - no letter is under the height that was worked out for the road, even without its accent or tail.
-
-The check also covers that letters are on the inner side of the outline. That it gets that right is only tested.
 
 **Proved.**
 - Chalk marks and a price are only worked out for the confirmed layout, which was one of those on offer. Changing an answer takes back both confirmations.

@@ -2,7 +2,7 @@
 import ./geometry { Edge, Rect }
 import ./harm
 
-spec fn side(edge: Edge, x: Int, y: Int) -> Int {
+pub spec fn side(edge: Edge, x: Int, y: Int) -> Int {
   (edge.to.x - edge.from.x) * (y - edge.from.y) - (edge.to.y - edge.from.y) * (x - edge.from.x)
 }
 
@@ -52,7 +52,7 @@ proof fn point_inside(edge: Edge, rect: Rect, a: Int, b: Int) {
   opposite_signs(dx, dy, left, right, top, bottom)
 }
 
-proof fn opposite_signs(dx: Int, dy: Int, left: Int, right: Int, top: Int, bottom: Int) {
+pub proof fn opposite_signs(dx: Int, dy: Int, left: Int, right: Int, top: Int, bottom: Int) {
   require left > 0, right > 0, top > 0, bottom > 0
 
   spec a = dy * left - dx * top

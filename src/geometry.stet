@@ -1,14 +1,23 @@
 // Exact tests on points, rectangles and polygons. x runs from the left, and y down from the top.
 import ./crossing
 import ./harm
+import ./inside
 import ./length { Mm }
 
 pub data Point { x: Mm, y: Mm }
 pub data Edge { from: Point, to: Point }
 pub data Rect { left: Int, top: Int, right: Int, bottom: Int }
 
+// Each edge ends where the next begins, and the last one returns to the first.
+pub spec fn is_closed(edges: [Edge]) -> Bool {
+  (every i in 1..edges.size { edges[i - 1].to == edges[i].from })
+    and (edges.size == 0 or edges[edges.size - 1].to == edges[0].from)
+}
+
 // The edges of the polygon that has these corners.
 pub fn edges_of(corners: [Point]) -> List<Edge> {
+  claim is_closed(result)
+
   List.filled_by(corners.size, i => Edge { from: corners[i], to: corners[(i + 1) % corners.size] })
 }
 
@@ -52,6 +61,7 @@ pub fn Rect.overlaps(self, other: Rect) -> Bool {
 // Whether the edge stays out of the rectangle. It may touch it.
 pub fn Edge.misses(self, rect: Rect) -> Bool {
   claim if result { harm.keeps_away(rect, 0, self) }
+  claim result == not crossing.enters(self, rect)
 
   proof crossing.no_point_inside(self, rect)
   if max(@from.x, @to.x) <= rect.left or min(@from.x, @to.x) >= rect.right { return true }
@@ -69,12 +79,26 @@ pub fn Edge.misses(self, rect: Rect) -> Bool {
 // Whether all of the rectangle is inside the polygon. If no edge enters it, it's all inside or all
 // outside, so its center decides.
 pub fn encloses(edges: [Edge], rect: Rect) -> Bool {
+  claim if result and is_closed(edges) {
+    every x in rect.left..rect.right {
+      every y in rect.top..rect.bottom { harm.is_inside(edges, x, y) }
+    }
+  }
+
+  proof inside.center_decides(edges, rect)
+  proof count_same(
+    edges,
+    edge => edge.passes_left_of_center(rect),
+    edge => inside.is_left_of_center(edge, rect),
+  )
   edges.all(edge => edge.misses(rect))
     and edges.count(edge => edge.passes_left_of_center(rect)) % 2 == 1
 }
 
 // The center may be between two millimeters, so this works in doubled coordinates.
 fn Edge.passes_left_of_center(self, rect: Rect) -> Bool {
+  claim result == inside.is_left_of_center(self, rect)
+
   y = rect.top + rect.bottom
   side = @side_of(rect.left, rect.top) + @side_of(rect.right, rect.bottom)
   (2 * @from.y <= y < 2 * @to.y and side < 0) or (2 * @to.y <= y < 2 * @from.y and side > 0)

@@ -5,6 +5,7 @@ import ./brief { Brief }
 import ./geometry { Edge, Rect }
 import ./layout { Block, Line, Mark }
 import ./obstacle { Obstacle }
+import ./outline { Outline }
 import ./phrase { Phrase }
 
 // Every letter of the phrase is on some line. Only a space may be left out.
@@ -121,6 +122,38 @@ pub spec fn paints_only_clear_places(block: Block, brief: Brief) -> Bool {
         and every edge in brief.outline.edges { keeps_away(mark.rect, brief.margin, edge) }
     }
   }
+}
+
+// Every letter is on the surface with its margin, and so isn't beside it or in a notch.
+pub spec fn paints_only_the_surface(block: Block, brief: Brief) -> Bool {
+  every line in block.lines {
+    every mark in line.marks { stays_on(mark.rect, brief.margin, brief.outline) }
+  }
+}
+
+// This is both by the width and height that the customer was told, and by the outline's edges.
+pub spec fn stays_on(letter: Rect, margin: Int, shape: Outline) -> Bool {
+  letter.left >= margin
+    and letter.top >= margin
+    and letter.right <= shape.width - margin
+    and letter.bottom <= shape.height - margin
+    and every x in letter.left - margin..letter.right + margin {
+      every y in letter.top - margin..letter.bottom + margin { is_inside(shape.edges, x, y) }
+    }
+}
+
+// A square millimeter is inside an outline if a walk to the left from its center crosses an odd
+// number of edges. That walk is between two whole millimeters, so it never meets a corner.
+pub spec fn is_inside(edges: [Edge], x: Int, y: Int) -> Bool {
+  edges.count(edge => is_met(edge, x, y)) % 2 == 1
+}
+
+pub spec fn is_met(edge: Edge, x: Int, y: Int) -> Bool {
+  // These are how far above or below the walk each end is, in half millimeters.
+  a = (2 * y + 1 - 2 * edge.from.y).abs()
+  b = (2 * y + 1 - 2 * edge.to.y).abs()
+  (edge.from.y <= y) != (edge.to.y <= y)
+    and 2 * (b * edge.from.x + a * edge.to.x) < (2 * x + 1) * (a + b)
 }
 
 // No square millimeter of the obstacle is in the letter or its margin.

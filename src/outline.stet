@@ -17,6 +17,7 @@ pub type Outline {
   pub readonly height: Mm,
   pub readonly edges: List<Edge>,
 }
+  claim geometry.is_closed(@edges)
 
 pub const usage = """
     rectangle WIDTH HEIGHT

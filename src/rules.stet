@@ -18,6 +18,7 @@ pub fn hold(brief: Brief, layout: Layout) -> Bool {
         and harm.breaks_no_number(block, brief.phrases[i])
         and harm.breaks_no_lone_number(block, brief.phrases[i])
         and harm.paints_only_clear_places(block, brief)
+        and harm.paints_only_the_surface(block, brief)
         and harm.distorts_no_letter(block)
         and harm.is_readable(block, brief)
     }
@@ -66,6 +67,7 @@ fn copies_from(line: Line, phrase: Phrase) -> Bool {
 
 fn fits(block: Block, brief: Brief) -> Bool {
   claim if result { harm.paints_only_clear_places(block, brief) }
+  claim if result { harm.paints_only_the_surface(block, brief) }
   claim if result { harm.distorts_no_letter(block) }
   claim if result { harm.reads_rightward(block) }
   claim if result and block.height >= brief.min_height { harm.is_readable(block, brief) }
@@ -111,8 +113,14 @@ fn is_clear(rect: Rect, brief: Brief) -> Bool {
     every edge in brief.outline.edges { harm.keeps_away(rect, brief.margin, edge) }
   }
 
+  claim if result { harm.stays_on(rect, brief.margin, brief.outline) }
+
   with_margin = rect.grown(brief.margin)
-  geometry.encloses(brief.outline.edges, with_margin)
+  0 <= with_margin.left
+    and 0 <= with_margin.top
+    and with_margin.right <= brief.outline.width
+    and with_margin.bottom <= brief.outline.height
+    and geometry.encloses(brief.outline.edges, with_margin)
     and not brief.obstacles.any(obstacle => obstacle.rect().overlaps(with_margin))
 }
 

@@ -28,6 +28,14 @@ test "a letter may reach the margin, but not cross it" {
   expect not hold(sample(), placed(left: 1_319)) and not hold(sample(), placed(left: 5_000))
 }
 
+test "a letter isn't chalked in a notch, though it's far from every edge" {
+  notched = "corners 0,0 500,0 500,700 1500,700 1500,0 2000,0 2000,1000 0,1000"
+  brief = samples.brief_of(notched, 20, [], ["1 I"])
+  (left, is_on_surface) = each((250, true), (1_000, false), (1_750, true), (2_250, false))
+  block = Block { height: 100, lines: [line(brief.phrases[0], 0, 1, 100, left, 400)] }
+  expect hold(brief, Layout { blocks: [block] }) == is_on_surface
+}
+
 test "a phrase is readable, and no taller than a more important one" {
   expect hold(sample(), placed(number_height: 200)) and hold(sample(), placed(number_height: 40))
   expect not hold(sample(), placed(number_height: 201))
