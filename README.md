@@ -65,7 +65,7 @@ Widths, rises, drops and gaps are in thousandths of a capital's height.
 - each letter is chalked on its baseline at its phrase's height, with the width, accent, tail and gap that it was spelled with
 - no letter is chalked taller than any letter of a more important phrase, leaving aside accents and tails
 - no line begins inside a telephone number, which may have spaces, dashes, dots, brackets, a plus or a slash. A slash can only end a line between two whole numbers, as NOTES.md defines them
-- no letter is under the height that was worked out for the road, even without its accent or tail.
+- every letter has `mm_per_meter` of height for each meter to the road, even without its accent or tail.
 
 **Proved.**
 - Chalk marks and a price are only worked out for the confirmed layout, which was one of those on offer. Changing an answer takes back both confirmations.

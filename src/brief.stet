@@ -1,9 +1,10 @@
 // What the customer asks for.
-import ./length { Distance, Mm }
+import ./length { Mm }
 import ./obstacle { Obstacle }
 import ./outline { Outline }
 import ./phrase { Phrase }
 import ./refusal { Refusal }
+import ./road { Road }
 
 const max_obstacles = 50
 const max_phrases = 20
@@ -17,9 +18,6 @@ pub data Brief {
   phrases: List<Phrase>,
 }
 
-// How far away the road is, and the least height that can be read from there.
-pub data Road { distance: Distance, min_height: Mm }
-
 // The answers so far.
 pub data Draft {
   outline: Outline? = none,
@@ -31,6 +29,16 @@ pub data Draft {
 
 // Returns none until every question has an answer.
 pub fn Draft.brief(self) -> Brief? {
+  // The rules are checked against the customer's own answers.
+  claim (result is none) == (@outline is none or @margin is none or @road is none)
+  claim if result is some(made) {
+    @outline == made.outline
+      and @margin == made.margin
+      and @obstacles == made.obstacles
+      and @road?.min_height == made.min_height
+      and @phrases == made.phrases
+  }
+
   Brief {
     outline: try @outline,
     margin: try @margin,

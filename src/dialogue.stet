@@ -2,7 +2,7 @@
 // with "? " and asks the next question, and a refusal begins with "! ".
 import cores
 import unicode
-import ./brief { Draft, Road }
+import ./brief { Draft }
 import ./chalk
 import ./length
 import ./obstacle
@@ -11,6 +11,7 @@ import ./outline
 import ./painter { Painter }
 import ./phrase
 import ./refusal { Refusal }
+import ./road { Road }
 import ./search
 import ./show
 
@@ -119,16 +120,27 @@ fn Dialogue.answer(edit self, topic: Topic, line: Str, shop: Painter) -> Text {
 }
 
 fn record(edit draft: Draft, topic: Topic, line: Str, shop: Painter) {
+  // The road is as far away as the customer said, and is judged by this painter's rule.
+  claim if succeeds and topic is :distance {
+    draft.road is some(road)
+      and road.mm_per_meter == shop.mm_per_meter
+      and any length.read_distance(_) returned distance { road.distance == distance }
+  }
+
+  // An answer changes only what it was asked about.
+  claim topic is :surface or draft.outline == old draft.outline
+  claim topic is :margin or draft.margin == old draft.margin
+  claim topic is :obstacles or draft.obstacles == old draft.obstacles
+  claim topic is :distance or draft.road == old draft.road
+  claim topic is :wording or draft.phrases == old draft.phrases
+
   lowered = line.lower_ascii()
   words = unicode.words(lowered)
   as_typed = unicode.words(line)
   match (topic, words) {
     (:surface, _) => draft.outline = outline.read(words)
     (:margin, [word]) => draft.margin = length.read(word)
-    (:distance, [word]) => {
-      distance = length.read_distance(word)
-      draft.road = Road { distance, min_height: shop.readable_height(distance) }
-    }
+    (:distance, [word]) => draft.road = Road(length.read_distance(word), shop)
     (:margin | :distance, _) => fail Refusal("Give one length, with no space before its unit.")
     (:obstacles, ["remove", number]) => draft.remove_obstacle(number)
     (:obstacles, _) => draft.add_obstacle(obstacle.read(words))

@@ -7,6 +7,7 @@ import ./layout { Block, Line, Mark }
 import ./obstacle { Obstacle }
 import ./outline { Outline }
 import ./phrase { Phrase }
+import ./road { Road }
 
 // Every letter of the phrase is on some line. Only a space may be left out.
 pub spec fn loses_no_letter(block: Block, phrase: Phrase) -> Bool {
@@ -217,6 +218,17 @@ spec fn body_height(mark: Mark, block: Block) -> Int {
 pub spec fn is_readable(block: Block, brief: Brief) -> Bool {
   every line in block.lines {
     every mark in line.marks { body_height(mark, block) >= brief.min_height }
+  }
+}
+
+// Every letter has the painter's height for each meter of the distance that the customer gave.
+pub spec fn reads_from(road: Road, blocks: [Block]) -> Bool {
+  every block in blocks {
+    every line in block.lines {
+      every mark in line.marks {
+        body_height(mark, block) * 1_000 >= road.distance * road.mm_per_meter
+      }
+    }
   }
 }
 

@@ -1,5 +1,6 @@
 // An order, and how much of it the customer has confirmed. Other modules can't write its fields.
 import ./brief { Brief, Draft }
+import ./harm
 import ./layout { Layout }
 import ./rules
 
@@ -25,7 +26,10 @@ pub type Order { pub readonly draft: Draft = Draft {}, pub readonly stage: Stage
   }
 
 spec fn suits(draft: Draft, layout: Layout) -> Bool {
-  draft.brief() is some(brief) and rules.hold(brief, layout)
+  draft.brief() is some(brief)
+    and rules.hold(brief, layout)
+    and draft.road is some(road)
+    and harm.reads_from(road, layout.blocks)
 }
 
 pub fn Order.new() -> Order { Order {} }

@@ -19,8 +19,15 @@ pub data Painter is Json {
 pub fn Painter.readable_height(self, distance: Distance) -> Mm {
   claim result * 1_000 >= distance * @mm_per_meter and result >= @least_height
 
+  // It's no more than that, or wording that would have read would be turned away.
+  claim result == @least_height or (result - 1) * 1_000 < distance * @mm_per_meter
+
   Mm(max((distance * @mm_per_meter).ceil_div(1_000), @least_height))
 }
 
 // How many whole meters away letters of this height can be read.
-pub fn Painter.reach_in_meters(self, height: Mm) -> Int { height / @mm_per_meter }
+pub fn Painter.reach_in_meters(self, height: Mm) -> Int {
+  claim result * @mm_per_meter <= height < (result + 1) * @mm_per_meter
+
+  height / @mm_per_meter
+}
