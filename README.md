@@ -69,6 +69,8 @@ Widths, rises, drops and gaps are in thousandths of a capital's height.
 
 **Proved.**
 - Chalk marks and a price are only worked out for the confirmed layout, which was one of those on offer. Changing an answer takes back both confirmations.
-- The tins that are charged for cover every coat of the letters' area, and one fewer wouldn't. The total is those tins plus the quoted time at the hourly price. Working out the area and the time is only tested.
+- The area to paint is each letter's `ink` share of its chalked rectangle, with any accent or tail. It's never short, and is over by less than a square millimeter for each letter.
+- The milliliters that are quoted and the tins that are charged for cover every coat of that area, and one fewer of either wouldn't.
+- The time is the setup, the minutes for each letter and the filling of every coat, rounded up to a minute. The total is the tins plus that time at the hourly price, and more letters or more area never cost less.
 
 **Only tested.** Reading the answers and passing them to the check, which answer confirms what, turning curves into outlines, that a layout is found when one fits, and all that's printed, including the sketches and the table of marks. test/run.stet runs the largest orders, and 100 customers at once, through the built server.
