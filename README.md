@@ -68,9 +68,9 @@ Widths, rises, drops and gaps are in thousandths of a capital's height.
 - every letter has `mm_per_meter` of height for each meter to the road, even without its accent or tail.
 
 **Proved.**
-- Chalk marks and a price are only worked out for the confirmed layout, which was one of those on offer. Changing an answer takes back both confirmations.
+- Chalk marks and a price are only worked out for the confirmed layout, which was one of those on offer. Only `yes` confirms the spelling, and only its own number confirms a layout. Changing an answer takes back both confirmations.
 - The area to paint is each letter's `ink` share of its chalked rectangle, with any accent or tail. It's never short, and is over by less than a square millimeter for each letter.
 - The milliliters that are quoted and the tins that are charged for cover every coat of that area, and one fewer of either wouldn't.
 - The time is the setup, the minutes for each letter and the filling of every coat, rounded up to a minute. The total is the tins plus that time at the hourly price, and more letters or more area never cost less.
 
-**Only tested.** Reading the answers and passing them to the check, which answer confirms what, turning curves into outlines, that a layout is found when one fits, and all that's printed, including the sketches and the table of marks. test/run.stet runs the largest orders, and 100 customers at once, through the built server.
+**Only tested.** Reading the answers, turning curves into outlines, that a layout is found when one fits, and all that's printed, including the sketches and the table of marks. test/run.stet runs the largest orders, and 100 customers at once, through the built server.

@@ -51,9 +51,6 @@ pub fn Dialogue.greeting(self) -> Text {
 pub fn Dialogue.refuse(self, reason: Str) -> Text { "! {reason}\n{@question()}" }
 
 pub fn Dialogue.reply_to(edit self, line: Str, shop: Painter) -> Text {
-  claim never uses chalk.sheet except [Dialogue.outcome]
-  claim never uses show.price except [Dialogue.outcome]
-
   reply = @act_on(line, shop) catch refusal { return @refuse(refusal.reason) }
   if @is_over { reply } else { reply + @question() }
 }
@@ -164,6 +161,12 @@ fn show_topic(draft: Draft, topic: Topic) -> Text {
 // ## Confirming
 
 fn Dialogue.confirm(edit self, words: [Str], shop: Painter) -> Text {
+  // Only a yes confirms the spelling, and only its own number confirms a layout.
+  claim before Order.confirm_spelling(_, _) { words is ["yes"] }
+  claim before Order.confirm_layout(_, index) {
+    words is [word] and word.to_int() is some(number) and number == index + 1
+  }
+
   match (@order.stage, words) {
     (:drafting, ["yes"]) => @confirm_spelling(shop)
     (:drafting, ["no"]) => @return_to(:wording)
@@ -196,6 +199,7 @@ fn busy() -> Refusal {
 
 // What the customer's confirmations have earned so far.
 fn Dialogue.outcome(self, shop: Painter) -> Text {
+  claim before show.offer(_, layouts, _) { @order.stage is :choosing(held) and held == layouts }
   claim before chalk.sheet(layout) { @order.stage == :confirmed(layout) }
   claim before show.price(layout, _) { @order.stage == :confirmed(layout) }
 

@@ -6,8 +6,20 @@ import net
 import settings
 import tasks
 import server/listener
+import ./chalk
+import ./dialogue { Dialogue }
+import ./order { Order }
 import ./painter { Painter }
+import ./show
 import ./talk
+
+// These functions have the claims about when a layout may be offered, confirmed, chalked or priced,
+// so there's no other way to do those things.
+claim never uses show.offer except [Dialogue.outcome]
+claim never uses chalk.sheet except [Dialogue.outcome]
+claim never uses show.price except [Dialogue.outcome]
+claim never uses Order.confirm_spelling except [Dialogue.confirm]
+claim never uses Order.confirm_layout except [Dialogue.confirm]
 
 data Options is cli.Cli {
   listen: net.Address,  // where customers connect
