@@ -22,3 +22,31 @@ pub fn brief_of(surface: Str, margin: Mm, obstacles: [Str], phrases: [Str]) -> B
     phrases: phrases.map(answer => phrase.read(answer.words().list(), known)),
   }
 }
+
+pub type Shape = rectangle | oval | arch | gable | notched
+
+pub fn surface_of(shape: Shape, w: Int, h: Int) -> Text {
+  match shape {
+    :rectangle | :oval => "{shape.name} {w} {h}"
+    :arch | :gable => "{shape.name} {w} {h} {h / 2}"
+    :notched => "corners 0,0 {w / 2},{h / 2} {w},0 {w},{h} 0,{h}"
+  }
+}
+
+// Whether a point is on the surface. A curve is allowed half a millimeter.
+pub fn is_on(shape: Shape, w: Int, h: Int, x: Int, y: Int) -> Bool {
+  across = F64(max((2 * x - w).abs() - 1, 0)) / F64(w)
+  down = F64(max((2 * y - h).abs() - 1, 0)) / F64(h)
+  is_in_oval = across * across + down * down <= 1.000_001
+  0 <= x <= w and 0 <= y <= h and match shape {
+    :rectangle => true
+    :oval => is_in_oval
+    :arch => 2 * y >= h - 1 or is_in_oval
+    :gable => y * w >= (h / 2) * (2 * x - w).abs()
+    :notched => if x <= w / 2 {
+      y * (w / 2) >= (h / 2) * x
+    } else {
+      y * (w - w / 2) >= (h / 2) * (w - x)
+    }
+  }
+}

@@ -1,7 +1,7 @@
 import ./geometry { Rect }
 import ./obstacle { Obstacle }
 import ./rules
-import ./samples
+import ./samples { is_on, Shape, surface_of }
 
 fn proposed(surface: Str, phrases: [Str]) -> List<Layout> {
   propose(samples.brief_of(surface, 50, [], phrases), 200)
@@ -39,7 +39,6 @@ test "wording that can't be read from the road gets no layout" {
 // ## Generated signs
 // These are judged by plain arithmetic on the real shapes, as well as by rules.stet.
 
-type Shape = rectangle | oval | arch | gable | notched
 type Tenths = Int where 0 <= it <= 9
 type Side = Int where 300 <= it <= 6_000
 data Blocker { left: Tenths, top: Tenths, width: Tenths, height: Tenths }
@@ -56,32 +55,6 @@ const wordings: [Str] = [
   "FUFU, BANKU, WAAKYE",
   "I",
 ]
-
-fn surface_of(shape: Shape, w: Int, h: Int) -> Text {
-  match shape {
-    :rectangle | :oval => "{shape.name} {w} {h}"
-    :arch | :gable => "{shape.name} {w} {h} {h / 2}"
-    :notched => "corners 0,0 {w / 2},{h / 2} {w},0 {w},{h} 0,{h}"
-  }
-}
-
-// Whether a point is on the surface. A curve is allowed half a millimeter.
-fn is_on(shape: Shape, w: Int, h: Int, x: Int, y: Int) -> Bool {
-  across = F64(max((2 * x - w).abs() - 1, 0)) / F64(w)
-  down = F64(max((2 * y - h).abs() - 1, 0)) / F64(h)
-  is_in_oval = across * across + down * down <= 1.000_001
-  0 <= x <= w and 0 <= y <= h and match shape {
-    :rectangle => true
-    :oval => is_in_oval
-    :arch => 2 * y >= h - 1 or is_in_oval
-    :gable => y * w >= (h / 2) * (2 * x - w).abs()
-    :notched => if x <= w / 2 {
-      y * (w / 2) >= (h / 2) * x
-    } else {
-      y * (w - w / 2) >= (h / 2) * (w - x)
-    }
-  }
-}
 
 test "every layout that's proposed keeps the rules" (
   shape: Shape,

@@ -1,0 +1,95 @@
+// Makes up painters and customers, for tests that take whole orders through the dialogue.
+import random { Rng }
+import unicode
+import ./alphabet { Extent, Gap }
+import ./geometry { Rect }
+import ./painter { LeastHeight, Legibility, Painter }
+import ./samples { Shape }
+
+// `parts` are words and telephone numbers, as they're typed. None of them may be broken.
+pub data Wording { rank: Int, parts: List<Text> }
+
+pub data Request {
+  shape: Shape,
+  width: Int,
+  height: Int,
+  margin: Int,
+  obstacles: List<Rect>,
+  meters: Int,
+  phrases: List<Wording>,
+}
+
+const parts: List<Text> = [
+  "God",
+  "is",
+  "able",
+  "I",
+  "WAY",
+  "Avatar",
+  "Ltd.",
+  "ɛyɛ",
+  "Dɔ\u{303}",
+  "Ãŋ",
+  "café",
+  "Q&A",
+  "Fufu,",
+  "₵5",
+  "024 412 3456",
+  "+233 (0) 24 412 3456",
+  "030 / 277 1234",
+  "+233 / 20 811 2233",
+  "0244 – 123456 / 7",
+]
+
+fn between(edit rng: Rng, low: Int, high: Int) -> Int { low + rng.below(high - low + 1) }
+
+// Half of these have the sample's figures. The rest have their own, and overlap some pairs as far
+// as a painter's file may.
+pub fn some_painter(edit rng: Rng) -> Painter {
+  var shop = samples.shop()
+  if rng.below(2) == 0 { return shop }
+
+  shop.mm_per_meter = Legibility(between(edit rng, 1, 9))
+  shop.least_height = LeastHeight(between(edit rng, 5, 30))
+  shop.line_gap = Extent(rng.below(3) * 170)
+  shop.alphabet.gap = Extent(rng.below(3) * 90)
+  for pair in ["GO", "IS", "BL", "D ", " A", "41", "4 "] {
+    widths = unicode.graphemes(pair).filter_map(letter => shop.alphabet.letters.get(letter)?.width)
+    most = min(widths[0], widths[1]) - 1
+    shop.alphabet.pairs[pair] = Gap(-most + rng.below(3) * 150)
+  }
+
+  shop
+}
+
+pub fn some_request(edit rng: Rng) -> Request {
+  width = between(edit rng, 500, 6_000)
+  height = between(edit rng, 300, 5_000)
+  obstacles = List.filled_by(rng.below(4), _ => {
+    (left, top) = (rng.below(width), rng.below(height))
+    right = left + between(edit rng, 1, width / 3)
+    Rect { left, top, right, bottom: top + between(edit rng, 1, height / 2) }
+  })
+
+  phrases = List.filled_by(between(edit rng, 1, 4), _ => Wording {
+    rank: 1 + 2 * rng.below(5),
+    parts: List.filled_by(between(edit rng, 1, 6), _ => copy parts[rng.below(parts.size)]),
+  })
+
+  shape = Shape.all[rng.below(Shape.all.size)]
+  margin = rng.below(4) * 17
+  Request { shape, width, height, margin, obstacles, meters: between(edit rng, 1, 25), phrases }
+}
+
+// What the customer types, up to the question about the spelling.
+pub fn answers(request: Request) -> List<Text> {
+  surface = samples.surface_of(request.shape, request.width, request.height)
+  var typed: List<Text> = [surface, "{request.margin}"]
+  for box in request.obstacles {
+    typed.push("vent {box.left} {box.top} {box.right - box.left} {box.bottom - box.top}")
+  }
+
+  typed += ["done", "{request.meters}"]
+  typed += request.phrases.map(phrase => "{phrase.rank} {phrase.parts.join(" ")}")
+  typed + ["done"]
+}

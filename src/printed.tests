@@ -1,0 +1,170 @@
+// The painter works from what's printed. These tests take made-up orders through the dialogue, read
+// the replies back, and judge them by the customer's answers and the painter's figures alone.
+import random
+import unicode
+import ./customers { Request }
+import ./dialogue { Dialogue }
+import ./painter { Painter }
+import ./samples
+
+// One row of the table of marks, and one line of the sign.
+data Row { letter: Text, left: Int, right: Int, top: Int, bottom: Int }
+data Ruled { text: Text, top: Int, baseline: Int, height: Int, rows: List<Row> }
+
+test "the printed marks keep the rules, for any order" (seed: u64) {
+  set_time_limit(120s)
+  _ = check_order(seed)
+}
+
+test "the made-up orders are varied enough to show something" {
+  set_time_limit(120s)
+  var orders = List<List<List<Ruled>>>()
+  for seed in 0..20 { orders.push(check_order(u64(seed))) }
+  expect orders.count(signs => not signs.is_empty()) >= 15
+  expect orders.count(signs => signs.size == 3) >= 3
+  expect orders.any(signs => signs.any(sign => sign.size > 6))
+}
+
+// Confirms each layout that's offered in turn, and returns what was chalked for it.
+fn check_order(seed: u64) -> List<List<Ruled>> {
+  var rng = random.new(seed)
+  shop = customers.some_painter(edit rng)
+  request = customers.some_request(edit rng)
+  var conversation = Dialogue.new(), spelling = ""
+  for answer in customers.answers(request) {
+    spelling = conversation.reply_to(answer, shop)
+    expect not spelling.starts_with("! ")
+  }
+
+  expect spelling.lines().filter_map(line => line.strip_prefix("    ")?.trim()).join("\n")
+    == request.phrases.map(phrase => painted(phrase.parts.join(" "))).join("\n")
+
+  offer = conversation.reply_to("yes", shop)
+  count = offer.lines().count(line => line.starts_with("Layout "))
+  expect (count == 0) == offer.starts_with("! The wording doesn't fit")
+  List.filled_by(count, i => {
+    var chosen = copy conversation
+    sign = read_marks(chosen.reply_to("{i + 1}", shop))
+    check_rules(sign, request, shop)
+    sign
+  })
+}
+
+fn painted(typed: Str) -> Text { unicode.nfc(unicode.upper(typed)) }
+
+fn number(word: Str) -> Int {
+  word.trim_suffix(",").to_int() else panic("{word} isn't a number")
+}
+
+// Every line up to the price has to be one that a painter would expect.
+fn read_marks(reply: Str) -> List<Ruled> {
+  var sign = List<Ruled>()
+  for line in reply.cut_text("Paint: ").0.lines()[1..] {
+    if line.strip_prefix("Line {sign.size + 1}: ") is some(text) {
+      sign.push(Ruled { text, top: 0, baseline: 0, height: 0, rows: [] })
+      continue
+    }
+
+    edit ruled = sign[sign.size - 1]
+    match line.words().list() {
+      ["Rule", "lines", "at", top, "and", baseline, "for", "letters", height, "high."] => {
+        (ruled.top, ruled.baseline, ruled.height) = (number(top), number(baseline), number(height))
+      }
+      ["letter", "left", "right", "top", "bottom"] => {}
+      [letter, left, right, top, bottom] => ruled.rows.push(Row {
+        letter,
+        left: number(left),
+        right: number(right),
+        top: number(top),
+        bottom: number(bottom),
+      })
+      else => panic("the painter can't read {line}")
+    }
+  }
+
+  sign
+}
+
+// ## The rules
+
+fn check_rules(sign: [Ruled], request: Request, shop: Painter) {
+  blocks = lines_by_phrase(sign, request)
+  for i, block in blocks {
+    expect block.all(line => line.height == block[0].height)
+    expect block[0].height >= max(request.meters * shop.mm_per_meter, shop.least_height)
+    for j, other in blocks {
+      if request.phrases[i].rank >= request.phrases[j].rank {
+        expect block[0].height <= other[0].height
+      }
+    }
+  }
+
+  for n, line in sign {
+    check_letters(line, shop)
+    for row in line.rows { check_place(row, request) }
+    if n > 0 {
+      above = sign[n - 1]
+      gap = scaled(shop.line_gap, max(above.height, line.height))
+      expect above.rows.all(upper => line.rows.all(lower => lower.top - upper.bottom >= gap))
+    }
+  }
+}
+
+// The lines have to hold each word and telephone number whole and in order, and nothing else.
+fn lines_by_phrase(sign: [Ruled], request: Request) -> List<List<Ruled>> {
+  var blocks = List<List<Ruled>>(), next = 0
+  for phrase in request.phrases {
+    first = next
+    var pending = ""
+    for part in phrase.parts {
+      pending += painted(part)
+      if sign[next].text == pending { (next, pending) = (next + 1, "") } else { pending += " " }
+    }
+
+    expect pending == ""
+    blocks.push(copy sign[first..next])
+  }
+
+  expect next == sign.size
+  blocks
+}
+
+fn scaled(thousandths: Int, height: Int) -> Int { (thousandths * height + 999).floor_div(1_000) }
+
+// Sets the line again from its first mark, as a painter with a rule and the alphabet would.
+fn check_letters(line: Ruled, shop: Painter) {
+  expect line.baseline - line.top == line.height
+
+  var expected = List<Row>(), x = line.rows[0].left, before = ""
+  for letter in unicode.graphemes(line.text) {
+    glyph = shop.alphabet.letters.get(letter) else panic("the painter has no {letter}")
+    if before != "" {
+      gap = shop.alphabet.pairs.get("{before}{letter}") else shop.alphabet.gap
+      x += scaled(gap, line.height)
+    }
+
+    right = x + scaled(glyph.width, line.height)
+    top = line.top - scaled(glyph.rise, line.height)
+    bottom = line.baseline + scaled(glyph.drop, line.height)
+    if letter != " " { expected.push(Row { letter, left: x, right, top, bottom }) }
+    (x, before) = (right, letter)
+  }
+
+  expect line.rows == expected
+  expect every i in 1..line.rows.size { line.rows[i - 1].left < line.rows[i].left }
+}
+
+// The only dent in these shapes is at the middle of the width, so three points across will do.
+fn check_place(row: Row, request: Request) {
+  (left, right) = (row.left - request.margin, row.right + request.margin)
+  (top, bottom) = (row.top - request.margin, row.bottom + request.margin)
+  for x in [left, (request.width / 2).clamp(left, right), right] {
+    for y in [top, bottom] {
+      expect samples.is_on(request.shape, request.width, request.height, x, y)
+    }
+  }
+
+  for box in request.obstacles {
+    expect right <= box.left or box.right <= left or bottom <= box.top or box.bottom <= top
+  }
+}
