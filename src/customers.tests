@@ -2,6 +2,7 @@
 import random { Rng }
 import unicode
 import ./alphabet { Extent, Gap }
+import ./estimate { Coats, TinSize }
 import ./geometry { Rect }
 import ./painter { LeastHeight, Legibility, Painter }
 import ./samples { Shape }
@@ -51,6 +52,8 @@ pub fn some_painter(edit rng: Rng) -> Painter {
 
   shop.mm_per_meter = Legibility(between(edit rng, 1, 9))
   shop.least_height = LeastHeight(between(edit rng, 5, 30))
+  shop.rates.coats = Coats(between(edit rng, 1, 9))
+  shop.rates.tin_ml = TinSize(between(edit rng, 1, 500))
   shop.line_gap = Extent(rng.below(3) * 170)
   shop.alphabet.gap = Extent(rng.below(3) * 90)
   for pair in ["GO", "IS", "BL", "D ", " A", "41", "4 "] {

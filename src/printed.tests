@@ -11,7 +11,7 @@ import ./samples
 data Row { letter: Text, left: Int, right: Int, top: Int, bottom: Int }
 data Ruled { text: Text, top: Int, baseline: Int, height: Int, rows: List<Row> }
 
-test "the printed marks keep the rules, for any order" (seed: u64) {
+test "the printed marks keep the rules, and are what was offered and priced" (seed: u64) {
   set_time_limit(120s)
   _ = check_order(seed)
 }
@@ -44,8 +44,12 @@ fn check_order(seed: u64) -> List<List<Ruled>> {
   expect (count == 0) == offer.starts_with("! The wording doesn't fit")
   List.filled_by(count, i => {
     var chosen = copy conversation
-    sign = read_marks(chosen.reply_to("{i + 1}", shop))
+    reply = chosen.reply_to("{i + 1}", shop)
+    sign = read_marks(reply)
     check_rules(sign, request, shop)
+    check_offer(shown_under(i + 1, offer), sign, request, shop)
+    check_price(reply, sign, shop)
+    expect chosen.reply_to("show", shop).ends_with(reply)
     sign
   })
 }
@@ -167,4 +171,79 @@ fn check_place(row: Row, request: Request) {
   for box in request.obstacles {
     expect right <= box.left or box.right <= left or bottom <= box.top or box.bottom <= top
   }
+}
+
+// ## The offer
+
+// The sketch and the summary that have this number.
+fn shown_under(wanted: Int, offer: Str) -> List<Text> {
+  rest = offer.cut_text("Layout {wanted}\n").1 else panic("no layout has the number {wanted}")
+  var shown = List<Text>()
+  for line in rest.lines() { shown.push(line.strip_prefix("  ") else break) }
+  shown
+}
+
+fn check_offer(shown: [Text], sign: [Ruled], request: Request, shop: Painter) {
+  summary = lines_by_phrase(sign, request).map(block => {
+    size = "{block[0].height} mm, reads from {block[0].height / shop.mm_per_meter} m"
+    "{block.map(line => line.text).join(" | ")}  ({size})"
+  })
+
+  expect shown.last_items(summary.size) == summary
+  check_sketch(shown[..shown.size - summary.size], sign, request)
+}
+
+// Each line is drawn once, in the row and the columns that stand for where it's chalked.
+fn check_sketch(picture: [Text], sign: [Ruled], request: Request) {
+  columns = (48 * request.width).ceil_div(request.height).clamp(8, 64)
+  rows = (columns * request.height).ceil_div(2 * request.width).clamp(3, 24)
+  levels = sign.map(line => (line.baseline - line.height / 2) * rows / request.height)
+  expect picture.count(row => not row.trim_chars(background).is_empty()) == sign.size
+  for n, line in sign {
+    // Lines that share a level each get a copy of its row.
+    copies = (n + 1) - Set.of(levels[..n + 1]).size
+    cells = unicode.graphemes(picture[levels[n] + copies]).list()
+    first = line.rows[0].left * columns / request.width
+    end = (line.rows[line.rows.size - 1].right * columns).ceil_div(request.width)
+    expect cells[..first].join("").trim_chars(background).is_empty()
+
+    drawn = cells[first..min(end, cells.size)].join("")
+    after = cells[min(end, cells.size)..].join("")
+    if drawn == "=".repeat(end - first) {
+      expect after.ends_with("  {line.text}")
+    } else {
+      expect drawn.replace(" ", "") == line.text.replace(" ", "")
+      expect after.trim_chars(background).is_empty()
+    }
+  }
+}
+
+const background = ascii_set(" .#")
+
+// ## The price
+
+fn check_price(reply: Str, sign: [Ruled], shop: Painter) {
+  rates = shop.rates
+  rows = sign.flat_map(line => line.rows)
+  square_mm = rates.coats * rows.sum(row => {
+    glyph = shop.alphabet.letters.get(row.letter) else panic("the painter has no {row.letter}")
+    ((row.right - row.left) * (row.bottom - row.top) * glyph.ink + 99) / 100
+  })
+
+  ml = square_mm.ceil_div(1_000 * rates.square_meters_per_liter)
+  tins = ml.ceil_div(rates.tin_ml)
+  filling = (square_mm * rates.minutes_per_square_meter).ceil_div(1_000_000)
+  minutes = rates.setup_minutes + rows.size * rates.minutes_per_letter + filling
+  paint = tins * rates.tin_price.units
+  labor = (minutes * rates.price_per_hour.units).ceil_div(60)
+
+  [.., paint_line, labor_line, total_line, _] = reply.lines() else panic("there's no price")
+  expect numbers_in(paint_line) == [ml, rates.coats, tins, rates.tin_ml, paint]
+  expect numbers_in(labor_line) == [minutes / 60, minutes % 60, rows.size, labor]
+  expect numbers_in(total_line) == [paint + labor]
+}
+
+// A price comes out in pesewas.
+fn numbers_in(line: Str) -> List<Int> {
+  line.replace(".", "").replace(",", "").words().filter_map(word => word.to_int())
 }
