@@ -25,6 +25,18 @@ test "the made-up orders are varied enough to show something" {
   expect orders.any(signs => signs.any(sign => sign.size > 6))
 }
 
+test "a customer who takes the distance that's suggested is offered a layout" (seed: u64) {
+  set_time_limit(120s)
+  var rng = random.new(seed), conversation = Dialogue.new()
+  shop = customers.some_painter(edit rng)
+  request = Request { ..customers.some_request(edit rng), meters: 1_000 }
+  for answer in customers.answers(request) { _ = conversation.reply_to(answer, shop) }
+
+  advice = conversation.reply_to("yes", shop).cut_text("which read from ").1 else return
+  for answer in ["change distance", advice.cut(' ').0] { _ = conversation.reply_to(answer, shop) }
+  expect conversation.reply_to("yes", shop).starts_with("Layout 1")
+}
+
 // Confirms each layout that's offered in turn, and returns what was chalked for it.
 fn check_order(seed: u64) -> List<List<Ruled>> {
   var rng = random.new(seed)

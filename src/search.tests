@@ -1,7 +1,10 @@
+import random
 import ./geometry { Rect }
 import ./obstacle { Obstacle }
+import ./outline
 import ./rules
 import ./samples { is_on, Shape, surface_of }
+import ./sketch
 
 fn proposed(surface: Str, phrases: [Str]) -> List<Layout> {
   propose(samples.brief_of(surface, 50, [], phrases), 200)
@@ -102,4 +105,35 @@ fn distance(rect: Rect, obstacle: Obstacle) -> Int {
   across = max(obstacle.left - rect.right, rect.left - obstacle.left - obstacle.width)
   down = max(obstacle.top - rect.bottom, rect.top - obstacle.top - obstacle.height)
   max(across, down)
+}
+
+// A layout that broke a rule would end the customer's connection. Corners on a coarse grid often
+// line up, so these outlines have level edges, spikes and narrow necks.
+test "an outline of any shape and size gets layouts that pass the check" (seed: u64) {
+  set_time_limit(120s)
+  var rng = random.new(seed)
+  brief = Brief { ..samples.brief_of("oval 99 99", 0, [], ["1 I", "2 Ã Q 1"]), min_height: 5 }
+  for _ in 0..10 {
+    shape = outline.read(some_surface(edit rng).words().list()) catch _ { continue }
+    tried = Brief { ..brief, outline: shape, margin: Mm(rng.below(3)) }
+    for found in propose(tried, 0) {
+      expect rules.hold(tried, found) and sketch.draw(tried, found).contains("I")
+    }
+  }
+}
+
+fn some_surface(edit rng: random.Rng) -> Text {
+  steps = [13, 50, 333, 24_999]
+  (across, down) = (steps[rng.below(4)], steps[rng.below(4)])
+  size = "{4 * across + rng.below(2)} {4 * down + rng.below(2)}"
+  match rng.below(9) {
+    0 => "oval {size}"
+    1 => "arch {size} {rng.below(5) * down}"
+    2 => "gable {size} {rng.below(5) * down}"
+    else => {
+      corners =
+        List.filled_by(3 + rng.below(5), _ => "{rng.below(5) * across},{rng.below(5) * down}")
+      "corners {corners.join(" ")}"
+    }
+  }
 }
