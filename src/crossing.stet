@@ -52,7 +52,7 @@ proof fn point_inside(edge: Edge, rect: Rect, a: Int, b: Int) {
   opposite_signs(dx, dy, left, right, top, bottom)
 }
 
-pub proof fn opposite_signs(dx: Int, dy: Int, left: Int, right: Int, top: Int, bottom: Int) {
+proof fn opposite_signs(dx: Int, dy: Int, left: Int, right: Int, top: Int, bottom: Int) {
   require left > 0, right > 0, top > 0, bottom > 0
 
   spec a = dy * left - dx * top

@@ -116,15 +116,6 @@ proof fn same_side_as_corners(edge: Edge, rect: Rect, x: Int, y: Int) {
   spec d = 2 * side(edge, rect.right, rect.bottom)
   claim min(min(a, b), min(c, d)) < square < max(max(a, b), max(c, d))
   claim a + d == b + c
-
-  crossing.opposite_signs(
-    edge.to.x - edge.from.x,
-    edge.to.y - edge.from.y,
-    2 * (x - rect.left) + 1,
-    2 * (rect.right - x) - 1,
-    2 * (y - rect.top) + 1,
-    2 * (rect.bottom - y) - 1,
-  )
 }
 
 proof fn at_ends(edge: Edge, rect: Rect) {

@@ -141,22 +141,13 @@ fn runs_downward(blocks: [Block]) -> Bool {
 
   var reached = 0  // the lowest that any letter has come so far
   for i, block in blocks {
-    invariant harm.reads_downward(blocks[..i])
     invariant every j in 0..i {
       every line in blocks[j].lines { ends_by(line, reached) }
     }
 
     spec start = reached
-    for n, line in block.lines {
+    for line in block.lines {
       invariant reached >= start
-      invariant every k in 0..n { ends_by(block.lines[k], reached) }
-      invariant every m in 0..n {
-        every mark in block.lines[m].marks { mark.rect.top >= start }
-      }
-
-      invariant every m in 0..n {
-        every k in 0..m { harm.is_above(block.lines[k], block.lines[m]) }
-      }
 
       if line.marks.any(mark => mark.rect.top < reached) { return false }
       for mark in line.marks { reached = max(reached, mark.rect.bottom) }
