@@ -66,6 +66,17 @@ test "a bad obstacle is refused, and changes nothing" {
   expect conversation.say(["show"]) == before
 }
 
+test "an obstacle with more than four measurements is refused" {
+  var conversation = after(["rectangle 10ft 3ft", "50"])
+  answer = each(
+    "shutter 7ft 3in 1ft 2ft 2ft",
+    "shutter 2 200 300 800 600",
+    "door 0 300 800 600, window 2200 300 800 600",
+    "replace 1 shutter 2200 300 800 600",
+  )
+  expect conversation.say([answer]).starts_with("! ")
+}
+
 test "there's a limit on obstacles" {
   var conversation = after(["rectangle 900 600", "20"])
   for _ in 0..50 {
