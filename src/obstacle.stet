@@ -15,6 +15,12 @@ pub fn read(words: [Str]) -> Obstacle {
 
   name = words[..words.size - 4].join(" ")
   if not name.chars.all(c => unicode.is_printable(c)) { fail Refusal("That name can't be shown.") }
+
+  // A digit here may be part of a measurement, as in "shutter 7ft 3in 1ft 2ft 2ft".
+  if name.chars.any(c => c.is_digit()) {
+    fail Refusal("Give one obstacle: a name with no digits, then four lengths like 2200 or 87in.")
+  }
+
   sizes = words.last_items(4).map(word => length.read(word))
   obstacle = Obstacle { name, left: sizes[0], top: sizes[1], width: sizes[2], height: sizes[3] }
   if obstacle.width == 0 or obstacle.height == 0 {
