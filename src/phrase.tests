@@ -49,6 +49,9 @@ test "a slash inside a number doesn't part it, whatever digits come next" {
     "+233 / 024 412 3456",
     "030 / 277 1234 - 024 412 3456",
     "024 / 412 3456 - 020 / 811 2233 - 055 / 123 4567",
+    "024 412 3456 - 054 / 012 3456 - 020 811 2233",
+    "054 / 012 3456 - 055 / 012 3456 - 059 / 012 3456",
+    "+233 24 412 3456 - +233 / (0) 20 811 2233",
   )
   expect breaks_in("CALL {number} NOW") == "CALL|{number}|NOW"
 }
