@@ -1,3 +1,4 @@
+import random { Rng }
 import ./samples
 
 fn typed(answer: Str) -> Phrase { read(answer.words().list(), samples.shop().alphabet) }
@@ -63,4 +64,51 @@ test "any dash that a painter has can be part of a number" {
   var known = samples.shop().alphabet
   known.letters[dash] = alphabet.Glyph { width: 900, ink: 16 }
   expect read(["1", "0244", dash, "123456"], known).pieces().size == 1
+}
+
+// ## Generated numbers
+// The wording is built from known numbers, so these tests need no rule for finding them.
+
+fn pick(edit rng: Rng, choices: [Str]) -> Text { choices[rng.below(choices.size)] }
+
+// Half of the digits are 0, since that's what makes part of a number look like the start of one.
+fn some_digits(edit rng: Rng, count: Size) -> Text {
+  List.filled_by(count, _ => "{rng.below(2) * rng.below(10)}").join("")
+}
+
+fn some_number(edit rng: Rng, gaps: [Str]) -> Text {
+  country = "{pick(edit rng, ["+233", "00233"])}{pick(edit rng, gaps)}"
+  start = pick(edit rng, ["0", "0", country, "{country}0", "{country}(0) "])
+  var number = start + pick(edit rng, ["20", "24", "30", "54"])
+  first = 1 + rng.below(4)
+  for count in [first, 7 - first] {
+    number += pick(edit rng, gaps) + some_digits(edit rng, count)
+  }
+
+  number
+}
+
+test "each number is in one piece, whatever is around it" (seed: u64) {
+  var rng = random.new(seed)
+  numbers = List.filled_by(1 + rng.below(4), _ => some_number(edit rng, ["", " ", " - ", " / "]))
+  var wording = pick(edit rng, ["", "TEL. ", "SINCE 1998 - ", "BOX 1234567 ", "24/7 "])
+  for i, number in numbers {
+    if i > 0 {
+      wording += pick(edit rng, [" ", " - ", " / ", "/", ", ", " OR "])
+    }
+
+    wording += number
+  }
+
+  pieces = breaks_in(wording + pick(edit rng, ["", " 24 HOURS", " 24/7", " / 7"]))
+  for number in numbers { expect pieces.contains(number) }
+}
+
+test "a line may end at each slash in a list of numbers" (seed: u64) {
+  var rng = random.new(seed)
+  groups = List.filled_by(2 + rng.below(2), _ => {
+    List.filled_by(1 + rng.below(2), _ => some_number(edit rng, ["", " ", "-"])).join(" - ")
+  })
+
+  expect breaks_in("TEL. {groups.join(" / ")}") == "TEL.|{groups.join(" /|")}"
 }
