@@ -5,7 +5,7 @@
 - **Must every phrase read from the road, or only the main one?** Every phrase must. If that can't be done, the customer is told from how far the wording could be read, and no layout is offered.
 - **Do accents and tails count toward a phrase's height?** No. A phrase's height is that of its capitals, both for importance and for reading from the road. So where two phrases are about the same height, an Ã or a Q in the lesser one can reach further than the other's letters.
 - **Does the price cover the background?** No. It covers the lettering, on a surface that's ready for it.
-- **What is a telephone number?** Any digits that have only spaces, dashes of any length, dots, brackets or a plus between them. A slash is part of the number too, unless it has at least nine digits on each side, and those after it begin with 0 or a plus. That also keeps dates and the like on one line, which does less harm than breaking a number.
+- **What is a telephone number?** Any digits that have only spaces, dashes of any length, dots, brackets or a plus between them. A slash is part of the number too, unless it has at least nine digits on each side, and a new number begins after it. A plus always begins one. A 0 does if the digits before it are whole Ghanaian numbers, with none left over. That also keeps dates and the like on one line, which does less harm than breaking a number.
 
 ## What must always hold
 1. The sign says exactly what I confirmed, in the order that I gave it.
@@ -24,7 +24,7 @@
 - The margin is measured across and down from a letter's rectangle, so it's a little wider along a slope or a curve. Obstacles get the same margin.
 - A curve is followed by straight edges just inside it, to within half a millimeter.
 - The search cuts the height into at most 400 rows, so wording that needs the very last millimeters may be said not to fit.
-- Two telephone numbers with only a space or a dash between them stay on one line. A comma or a word between them lets them part, and so does a slash if the second begins with 0 or a plus.
+- Two telephone numbers with only a space or a dash between them stay on one line. A comma or a word between them lets them part. So does a slash, as defined above, but not in `SINCE 1998 - 024 412 3456 / 020 811 2233`, where the year spoils the count.
 - Letter widths and gaps are rounded up to whole millimeters.
 - A surface is at least 50 mm each way. An outline can't touch or cross itself, and has a corner at X = 0 and one at Y = 0.
 - A length with a decimal point needs a unit, except for the distance to the road.

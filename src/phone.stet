@@ -3,7 +3,8 @@
 import ./alphabet { Letter }
 import ./harm
 
-// A Ghanaian number has this many digits after its 0 or +233.
+// A Ghanaian number has one of these prefixes, and then nine digits that don't begin with 0.
+const prefixes: [Str] = ["0", "233", "2330", "00233", "002330"]
 const digits_in_number = 9
 
 // Whether the space at `at` has part of one number on each side.
@@ -37,8 +38,8 @@ fn continues_number(letters: [Letter], at: Size) -> Bool {
 }
 
 // A slash separates two whole numbers, but belongs to one such as 024 412 3456 / 7 or
-// +233 / 24 412 3456. The second number has to begin as one does, since the digits after
-// 030 / may run on into something else.
+// +233 / 24 412 3456. A plus always begins a number. A 0 may be inside one, as in 054 / 012 3456,
+// so it only begins one if the digits before it come out even.
 fn parts_numbers(letters: [Letter], slash: Size) -> Bool {
   require slash < letters.size
   claim if result {
@@ -54,7 +55,34 @@ fn parts_numbers(letters: [Letter], slash: Size) -> Bool {
   prove if has_enough_digits(after) { harm.is_whole_number(letters, slash + 1, end) }
   has_enough_digits(letters[start..slash])
     and has_enough_digits(after)
-    and after.first_where(letter => is_digit(letter) or letter.text == "+")?.text is some("0" | "+")
+    and match after.first_where(letter => is_digit(letter) or letter.text == "+")?.text {
+      some("+") => true
+      some("0") => are_whole_numbers(last_digits(letters[..slash]))
+      else => false
+    }
+}
+
+// The digits that these letters end with, back to a plus or to something that's in no number.
+fn last_digits(letters: [Letter]) -> Text {
+  before = letters.find_last_where(letter => {
+    letter.text == "+" or not (is_number_part(letter) or letter.text == "/")
+  })
+
+  alphabet.text_of(letters[(before else 0)..].filter(letter => is_digit(letter)))
+}
+
+// Whether these digits are Ghanaian numbers, one after another, with none left over.
+fn are_whole_numbers(digits: Str) -> Bool {
+  var at = 0
+  while at < digits.size {
+    prefix = prefixes.first_where(candidate => {
+      digits[at..].strip_prefix(candidate) is some(rest) and not rest.starts_with("0")
+    }) else return false
+
+    at += prefix.size + digits_in_number
+  }
+
+  at == digits.size
 }
 
 fn has_enough_digits(letters: [Letter]) -> Bool {
