@@ -77,6 +77,19 @@ test "an obstacle with more than four measurements is refused" {
   expect conversation.say([answer]).starts_with("! ")
 }
 
+test "a surface that would leave an obstacle off it is refused" {
+  answers = each(
+    "change obstacles;shutter 22m 3m 8m 7m;done",
+    "rectangle 30m 10m;50;shutter 22m 3m 8m 7m;change surface",
+  )
+  var conversation = after(answers.split(';').list())
+  reply = conversation.say(["rectangle 3m 1m"])
+  expect reply.starts_with("! Obstacle 1 ") and asked(reply) == "surface"
+  expect conversation.say(["rectangle 23m 4m"]).starts_with("Surface:")
+  expect conversation.say(["change obstacles", "remove 1", "done", "change surface", "oval 3m 1m"])
+    .starts_with("Surface:")
+}
+
 test "there's a limit on obstacles" {
   var conversation = after(["rectangle 900 600", "20"])
   for _ in 0..50 {
