@@ -4,6 +4,7 @@ import cores
 import unicode
 import ./brief { Draft }
 import ./chalk
+import ./harm
 import ./length
 import ./obstacle
 import ./order { Order }
@@ -130,6 +131,9 @@ fn record(edit draft: Draft, topic: Topic, line: Str, shop: Painter) {
   claim topic is :obstacles or draft.obstacles == old draft.obstacles
   claim topic is :distance or draft.road == old draft.road
   claim topic is :wording or draft.phrases == old draft.phrases
+
+  // No answer leaves an obstacle where it can't be, and so the real one unguarded.
+  claim if old harm.strands_no_obstacle(draft) { harm.strands_no_obstacle(draft) }
 
   lowered = line.lower_ascii()
   words = unicode.words(lowered)

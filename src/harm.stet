@@ -1,7 +1,7 @@
 // What must never happen to a sign, said without the code's own tests. `rules.hold` is proved to
-// rule each of these out.
+// rule out each of those that are about a layout.
 import ./alphabet { Letter }
-import ./brief { Brief }
+import ./brief { Brief, Draft }
 import ./geometry { Edge, Rect }
 import ./layout { Block, Line, Mark }
 import ./obstacle { Obstacle }
@@ -115,6 +115,15 @@ spec fn goes_in_number(text: Str) -> Bool {
 }
 
 spec fn is_numeral(text: Str) -> Bool { text.size == 1 and '0' <= text[0] <= '9' }
+
+// Each obstacle starts within the surface's width and height, once those are known.
+pub spec fn strands_no_obstacle(draft: Draft) -> Bool {
+  if draft.outline is some(shape) {
+    every obstacle in draft.obstacles {
+      obstacle.left < shape.width and obstacle.top < shape.height
+    }
+  }
+}
 
 pub spec fn paints_only_clear_places(block: Block, brief: Brief) -> Bool {
   every line in block.lines {
