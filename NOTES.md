@@ -29,6 +29,6 @@
 - A surface is at least 50 mm each way. An outline can't touch or cross itself, and has a corner at X = 0 and one at Y = 0.
 - A length with a decimal point needs a unit, except for the distance to the road.
 - An obstacle's name has no digits, so that a measurement can't be taken for part of it.
-- An obstacle that starts beyond the surface is refused. Obstacles stay where they are when the surface is changed.
+- An obstacle that starts beyond the surface is refused. Obstacles stay where they are when the surface is changed, and a surface that would leave one beyond it is refused.
 - Paint is charged by the whole tin, and labor by the minute, rounded up to a pesewa.
 - A line that's over 4,096 bytes or isn't UTF-8 is refused, and the question is asked again. A connection is closed after an hour of silence.

@@ -48,6 +48,16 @@ pub fn Draft.brief(self) -> Brief? {
   }
 }
 
+pub fn Draft.set_outline(edit self, take shape: Outline) {
+  if @obstacles.find_where(obstacle => obstacle.is_beyond(shape)) is some(i) {
+    fail Refusal(
+      "Obstacle {i + 1} would be off that surface. Correct the size, or type change obstacles."
+    )
+  }
+
+  @outline = shape
+}
+
 pub fn Draft.add_obstacle(edit self, take obstacle: Obstacle) {
   if @obstacles.size >= max_obstacles { fail Refusal("The most is {max_obstacles} obstacles.") }
 

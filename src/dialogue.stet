@@ -139,7 +139,7 @@ fn record(edit draft: Draft, topic: Topic, line: Str, shop: Painter) {
   words = unicode.words(lowered)
   as_typed = unicode.words(line)
   match (topic, words) {
-    (:surface, _) => draft.outline = outline.read(words)
+    (:surface, _) => draft.set_outline(outline.read(words))
     (:margin, [word]) => draft.margin = length.read(word)
     (:distance, [word]) => draft.road = Road(length.read_distance(word), shop)
     (:margin | :distance, _) => fail Refusal("Give one length, with no space before its unit.")
