@@ -1,6 +1,7 @@
 # Notes
 
 ## Open questions about the spec
+- **What curve is an arch?** Half an oval. A shallow arch that's cut as part of a circle has less room at its shoulders: with `arch 2400 800 400` and a margin of 20, CHOP BAR would run just off such a board. It has to be given by `corners`. The other choice is a circle's arc, which would keep to the safe side of a shallow arch of either kind.
 - **Are orders kept?** The spec doesn't say so, and they aren't. An order lasts as long as its connection, so the painter keeps the printed marks.
 - **Must every phrase read from the road, or only the main one?** Every phrase must. If that can't be done, the customer is told from how far the wording could be read, and no layout is offered.
 - **Do accents and tails count toward a phrase's height?** No. A phrase's height is that of its capitals, both for importance and for reading from the road. So where two phrases are about the same height, an Ã or a Q in the lesser one can reach further than the other's letters.

@@ -22,7 +22,7 @@ pub type Outline {
 pub const usage = """
     rectangle WIDTH HEIGHT
     oval WIDTH HEIGHT
-    arch WIDTH HEIGHT RISE     a curved top, which takes up RISE of the height
+    arch WIDTH HEIGHT RISE     half an oval on top, which takes up RISE of the height
     gable WIDTH HEIGHT RISE    a pointed top, which takes up RISE of the height
     corners X,Y X,Y X,Y ...    any other shape, corner by corner, from the left and from the top
   """
