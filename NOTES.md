@@ -7,6 +7,9 @@
 - **Do accents and tails count toward a phrase's height?** No. A phrase's height is that of its capitals, both for importance and for reading from the road. So where two phrases are about the same height, an Ã or a Q in the lesser one can reach further than the other's letters.
 - **Does the price cover the background?** No. It covers the lettering, on a surface that's ready for it.
 - **What is a telephone number?** Any digits that have only spaces, dashes of any length, dots, brackets or a plus between them. A slash is part of the number too, unless it has at least nine digits on each side, and a new number begins after it. A plus always begins one. A 0 does if the digits before it are whole Ghanaian numbers, with none left over. That also keeps dates and the like on one line, which does less harm than breaking a number.
+- **Should more be taken for a telephone number?** `024 * 412 * 3456` can be broken, as can a number with spaced colons or bullets, or with an O for a 0. An `EXT 12` can go on the next line. So can the rest of a number after its slash, if other digits happen to make the count come out even, as in `06.00-9.30 054 / 012 3456 - 020 811 2233`. Stars and bullets more often stand between items, so counting them would refuse wording that fits. The other choice is to have the customer mark each number.
+- **Should wording be packed as tightly as it can be?** It isn't. Every line of a phrase leaves room for the phrase's accents and tails, so that its lines are evenly spaced. So BEST QUAY FISH is refused in 100 mm letters on `rectangle 500 400` with a margin of 20, though it could be squeezed in. And a line uses just one side of an obstacle, so a shop front with a door up its middle may be lettered on one side only.
+- **Should a tiny obstacle be questioned?** It isn't. `shutter 2 0 1 1` is read as millimeters, and is shown back as 1 by 1 mm. If the customer meant meters and doesn't notice, the shutter is painted over. The other choice is to ask for a unit on any small number.
 
 ## What must always hold
 1. The sign says exactly what I confirmed, in the order that I gave it.
@@ -19,12 +22,13 @@
 
 ## Other rules
 - Each phrase starts on a new line, and a line ends only at a space. Words are never hyphenated or squeezed.
+- A slash or a short dash that stands alone stays on the line of the word before it.
 - Phrases of equal importance have the same height. Only the order of the importances matters, and not how far apart their numbers are.
 - A less important phrase may be as tall as a more important one when both are at the least readable height.
 - Lines run from top to bottom, one at each level. Beside an obstacle, a line uses just one side of it.
 - The margin is measured across and down from a letter's rectangle, so it's a little wider along a slope or a curve. Obstacles get the same margin.
-- A curve is followed by straight edges just inside it, to within half a millimeter.
-- The search cuts the height into at most 400 rows, so wording that needs the very last millimeters may be said not to fit.
+- A curve is followed by straight edges just inside it. They never stray more than half a millimeter outside.
+- The search cuts the height into at most 400 rows, and rounds each line and gap up to whole rows. So wording that only just fits may be said not to: ten lines on a 3 m wall get 240 mm letters, where 250 would fit.
 - Two telephone numbers with only a space or a dash between them stay on one line. A comma or a word between them lets them part. So does a slash, as defined above, but not in `SINCE 1998 - 024 412 3456 / 020 811 2233`, where the year spoils the count.
 - Letter widths and gaps are rounded up to whole millimeters.
 - A surface is at least 50 mm each way. An outline can't touch or cross itself, and has a corner at X = 0 and one at Y = 0.

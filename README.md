@@ -65,18 +65,20 @@ Widths, rises, drops and gaps are in thousandths of a capital's height.
 - each letter stands on its baseline at its phrase's height, with its own width, accent, tail and gap
 - no letter is taller than any letter of a more important phrase, leaving aside accents and tails
 - every letter has `mm_per_meter` of height for each meter to the road, even without its accent or tail
-- no line begins inside a telephone number, which may have spaces, dashes, dots, brackets, a plus or a slash. Digits are parted at a slash only if there's a whole number on each side, as NOTES.md defines one, and so never in a phrase that has fewer than 18.
+- no line begins inside a telephone number that's written with spaces, dashes, dots, brackets or a plus. Digits are parted at a slash only if it has at least nine on each side, and those after it begin with 0 or a plus
 
 Those proofs start from the answers once they've been read, and stop at each letter's rectangle, before it's printed. src/harm.stet states them.
 
 **Proved.**
 - Chalk marks and a price are only worked out for the confirmed layout, which was one of those on offer. Only the word `yes` confirms the spelling, and only its own number confirms a layout. Changing an answer takes back both confirmations.
+- No answer leaves an obstacle that starts beyond the surface's width or height.
 - The area to paint is each letter's `ink` share of its rectangle, with any accent or tail. It's never short, and is over by less than a square millimeter for each letter.
 - The milliliters and the tins that are worked out for an area cover every coat of it, and one fewer of either wouldn't.
 - The time is the setup, the minutes for each letter and the filling of every coat, rounded up to a minute. The total is the tins plus that time at the hourly price, and more work never costs less.
 
 **Only tested.**
 - Reading the answers: splitting a line into words, reading lengths, turning a shape into edges, and finding each letter and its gap in the painter's file.
-- That a layout is found when one fits, and that the check accepts a good one.
+- That such a slash is really between two numbers, and not inside one of several. NOTES.md lists the ways to write a number that can still be broken.
+- That a layout is found when one fits, within the limits in NOTES.md, and that the check accepts a good one.
 - All that's printed, and passing the area on to the price. src/printed.tests takes generated orders and painters through the dialogue, and reads the table of marks back for each layout on offer. The table has to keep the rules for what the customer typed, and agree with the sketch and the summary that had its number, and with the price.
 - test/run.stet runs the largest orders, and 100 customers at once, through the built server.
