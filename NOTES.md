@@ -2,13 +2,7 @@
 
 ## Open questions about the spec
 - **What curve is an arch?** Half an oval. A shallow arch that's cut as part of a circle has less room at its shoulders: with `arch 2400 800 400` and a margin of 20, CHOP BAR would run just off such a board. It has to be given by `corners`. The other choice is a circle's arc, which would keep to the safe side of a shallow arch of either kind.
-- **Are orders kept?** The spec doesn't say so, and they aren't. An order lasts as long as its connection, so the painter keeps the printed marks.
-- **Must every phrase read from the road, or only the main one?** Every phrase must. If that can't be done, the customer is told from how far the wording could be read, and no layout is offered.
-- **Do accents and tails count toward a phrase's height?** No. A phrase's height is that of its capitals, both for importance and for reading from the road. So where two phrases are about the same height, an Ã or a Q in the lesser one can reach further than the other's letters.
-- **Does the price cover the background?** No. It covers the lettering, on a surface that's ready for it.
-- **What is a telephone number?** Any digits that have only spaces, dashes of any length, dots, brackets or a plus between them. A slash is part of the number too, unless it has at least nine digits on each side, and a new number begins after it. A plus always begins one. A 0 does if the digits before it are whole Ghanaian numbers, with none left over. That also keeps dates and the like on one line, which does less harm than breaking a number.
 - **Should more be taken for a telephone number?** `024 * 412 * 3456` can be broken, as can a number with spaced colons or bullets, or with an O for a 0. An `EXT 12` can go on the next line. So can the rest of a number after its slash, if other digits happen to make the count come out even, as in `06.00-9.30 054 / 012 3456 - 020 811 2233`. Stars and bullets more often stand between items, so counting them would refuse wording that fits. The other choice is to have the customer mark each number.
-- **Should wording be packed as tightly as it can be?** It isn't. Every line of a phrase leaves room for the phrase's accents and tails, so that its lines are evenly spaced. So BEST QUAY FISH is refused in 100 mm letters on `rectangle 500 400` with a margin of 20, though it could be squeezed in. And a line uses just one side of an obstacle, so a shop front with a door up its middle may be lettered on one side only.
 - **Should a tiny obstacle be questioned?** It isn't. `shutter 2 0 1 1` is read as millimeters, and is shown back as 1 by 1 mm. If the customer meant meters and doesn't notice, the shutter is painted over. The other choice is to ask for a unit on any small number.
 
 ## What must always hold
@@ -16,24 +10,31 @@
 2. No letter crosses my margin, runs off the edge or lands on an obstacle.
 3. A less important phrase is never taller than a more important one.
 4. My telephone number is never broken across lines.
-5. Every phrase can be read from the road.
+5. Every phrase can be read from the road, and not just the main one.
 6. Nothing is chalked or priced until I've confirmed the spelling and the layout, and if I change anything I'm asked again.
 7. The paint that's estimated is enough for the letters, and the price is the paint plus the labor.
 
 ## Other rules
 - Each phrase starts on a new line, and a line ends only at a space. Words are never hyphenated or squeezed.
 - A slash or a short dash that stands alone stays on the line of the word before it.
+- If the wording can't all be read from the road, no layout is offered, and the customer is told from how far it could be read.
+- A phrase's height is that of its capitals, without accents and tails, both for importance and for reading from the road. So an Ã or a Q in a lesser phrase can reach further than a greater one's letters.
 - Phrases of equal importance have the same height. Only the order of the importances matters, and not how far apart their numbers are.
 - A less important phrase may be as tall as a more important one when both are at the least readable height.
-- Lines run from top to bottom, one at each level. Beside an obstacle, a line uses just one side of it.
+- Lines run from top to bottom, one at each level. For now, a line uses just one side of an obstacle, so a shop front with a door up its middle may be lettered on one side only.
+- Evenly spaced lines matter more than the tightest packing, so every line of a phrase leaves room for the phrase's accents and tails. BEST QUAY FISH is refused in 100 mm letters on `rectangle 500 400` with a margin of 20, though it could be squeezed in.
 - The margin is measured across and down from a letter's rectangle, so it's a little wider along a slope or a curve. Obstacles get the same margin.
 - A curve is followed by straight edges just inside it. They never stray more than half a millimeter outside.
 - The search cuts the height into at most 400 rows, and rounds each line and gap up to whole rows. So wording that only just fits may be said not to: ten lines on a 3 m wall get 240 mm letters, where 250 would fit.
+- A telephone number is any digits that have only spaces, dashes of any length, dots, brackets or a plus between them. So dates and the like may be kept on one line too.
+- A slash is part of a number, unless it has at least nine digits on each side, and a new number begins after it. A plus always begins one. A 0 does if the digits before it are whole Ghanaian numbers, with none left over.
 - Two telephone numbers with only a space or a dash between them stay on one line. A comma or a word between them lets them part. So does a slash, as defined above, but not in `SINCE 1998 - 024 412 3456 / 020 811 2233`, where the year spoils the count.
 - Letter widths and gaps are rounded up to whole millimeters.
 - A surface is at least 50 mm each way. An outline can't touch or cross itself, and has a corner at X = 0 and one at Y = 0.
 - A length with a decimal point needs a unit, except for the distance to the road.
 - An obstacle's name has no digits, so that a measurement can't be taken for part of it.
 - An obstacle that starts beyond the surface is refused. Obstacles stay where they are when the surface is changed, and a surface that would leave one beyond it is refused.
+- The price covers the lettering, on a surface that's ready for it. It leaves out the background.
 - Paint is charged by the whole tin, and labor by the minute, rounded up to a pesewa.
+- For now, orders aren't kept. An order lasts as long as its connection, so the painter keeps the printed marks.
 - A line that's over 4,096 bytes or isn't UTF-8 is refused, and the question is asked again. A connection is closed after an hour of silence.
