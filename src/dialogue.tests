@@ -77,6 +77,27 @@ test "an obstacle with more than four measurements is refused" {
   expect conversation.say([answer]).starts_with("! ")
 }
 
+test "an obstacle's small measurement is refused until it has a unit" {
+  var conversation = after(["rectangle 3m 1m", "50"])
+  answer = each("shutter 2 0 1 1", "shutter 2 0 1m 1m", "pipe 500 0 19 1000", "shutter 6 0 4 4")
+  refusal = conversation.say([answer]).lines()[0]
+  expect refusal.starts_with("! ") and refusal.contains("a unit")
+  expect not conversation.say(["show"]).contains("Obstacle")
+
+  accepted = ["shutter 2m 0 1m 1m", "bolt 500 300 12mm 12mm", "lamp 20 0 20 20"]
+  expect conversation.say(accepted).starts_with("""
+    Obstacle 1: shutter, 1000 by 1000 mm, 2000 from the left and 0 from the top
+    Obstacle 2: bolt, 12 by 12 mm, 500 from the left and 300 from the top
+    Obstacle 3: lamp, 20 by 20 mm, 20 from the left and 0 from the top
+    """)
+}
+
+test "the margin and the distance need no unit, however small" {
+  expect after(["rectangle 3m 1m", "2", "done", "2"])
+    .reply_to("show", samples.shop())
+    .contains("Margin: 2 mm\nDistance: 2 m,")
+}
+
 test "a surface that would leave an obstacle off it is refused" {
   answers = each(
     "change obstacles;shutter 22m 3m 8m 7m;done",
