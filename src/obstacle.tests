@@ -47,3 +47,34 @@ test "an answer is refused unless it puts every obstacle where the customer mean
 
   expect meant == [found.rect()]
 }
+
+// Each unit has its size in tenths of a millimeter.
+const units: [(Str, Int)] = [("mm", 10), ("cm", 100), ("m", 10_000), ("in", 254), ("ft", 3_048)]
+
+test "a customer who leaves off their unit is asked for it, and never misread" (seed: u64) {
+  var rng = random.new(seed), answer = "shutter", meant = List<Int>(), lacks_unit = false
+  (unit, tenths_of_mm) = units[rng.below(units.size)]
+  for i in 0..4 {
+    if rng.below(5) == 0 {
+      plain_mm = 20 + rng.below(2) * rng.below(2_000)
+      answer += " {plain_mm}"
+      meant.push(plain_mm)
+      continue
+    }
+
+    // Only a position can be 0.
+    amount = if i < 2 and rng.below(3) == 0 { 0 } else { 1 + rng.below(19) }
+    has_unit = rng.below(4) > 0
+    answer += " {amount.zero_pad(1 + rng.below(3))}{if has_unit { unit } else { "" }}"
+    meant.push((amount * tenths_of_mm + 5) / 10)
+    if amount > 0 and not has_unit { lacks_unit = true }
+  }
+
+  found = read(answer.words().list()) catch refusal {
+    expect lacks_unit and refusal.reason.contains("a unit")
+    return
+  }
+
+  expect meant == [Int(found.left), found.top, found.width, found.height]
+  expect not lacks_unit
+}
