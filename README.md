@@ -39,7 +39,7 @@ After `yes` come the layouts, and after `1` the marks and the price. In part:
     Labor: 2 h 32 min for 17 letters: GHS 88.67
     Total: GHS 126.67
 
-Lengths are in millimeters unless they end in `cm`, `m`, `in` or `ft`, and positions are from the left and the top. At any time you can type `help`, `show`, `letters`, `change TOPIC`, `new` or `quit`. In a list, `remove 2` takes out an item, and `replace 2 1 New words` corrects a phrase.
+Lengths are in millimeters unless they end in `cm`, `m`, `in` or `ft`, and positions are from the left and the top. An obstacle's measurement from 1 to 19 is refused without a unit, so write `2m` or `12mm`. A 0 needs none, and a bare 20 or more is millimeters. At any time you can type `help`, `show`, `letters`, `change TOPIC`, `new` or `quit`. In a list, `remove 2` takes out an item, and `replace 2 1 New words` corrects a phrase.
 
 An order may have sides of up to 100 m, 100 corners, 50 obstacles, and 20 phrases of 200 letters each.
 

@@ -89,7 +89,9 @@ pub fn answers(request: Request) -> List<Text> {
   surface = samples.surface_of(request.shape, request.width, request.height)
   var typed: List<Text> = [surface, "{request.margin}"]
   for box in request.obstacles {
-    typed.push("vent {box.left} {box.top} {box.right - box.left} {box.bottom - box.top}")
+    sizes = [box.left, box.top, box.right - box.left, box.bottom - box.top]
+    written = sizes.map(mm => if 0 < mm < 20 { "{mm}mm" } else { "{mm}" })
+    typed.push("vent {written.join(" ")}")
   }
 
   typed += ["done", "{request.meters}"]

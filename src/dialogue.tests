@@ -44,20 +44,20 @@ test "after a change, the dialogue goes on from where it was" {
 }
 
 test "an obstacle can be removed" {
-  var conversation = after(["rectangle 900 600", "20", "lamp 0 0 9 9", "vent 50 50 9 9"])
+  var conversation = after(["rectangle 900 600", "20", "lamp 0 0 9mm 9mm", "vent 50 50 9mm 9mm"])
   reply = conversation.say(["remove 1"])
   expect reply.starts_with("Obstacle 1: vent") and not reply.contains("lamp")
 }
 
 test "a bad obstacle is refused, and changes nothing" {
-  var conversation = after(["rectangle 900 600", "20", "lamp 0 0 9 9"])
+  var conversation = after(["rectangle 900 600", "20", "lamp 0 0 9mm 9mm"])
   before = conversation.say(["show"])
   answer = each(
-    "door 0 0 9",
-    "door 0 0 0 9",
-    "door 900 0 9 9",
-    "door 0 6m 9 9",
-    "do\u{1b}or 0 0 9 9",
+    "door 0 0 9mm",
+    "door 0 0 0 9mm",
+    "door 900 0 9mm 9mm",
+    "door 0 6m 9mm 9mm",
+    "do\u{1b}or 0 0 9mm 9mm",
     "remove 0",
     "remove 2",
     "change color",
@@ -114,10 +114,10 @@ test "a surface that would leave an obstacle off it is refused" {
 test "there's a limit on obstacles" {
   var conversation = after(["rectangle 900 600", "20"])
   for _ in 0..50 {
-    expect conversation.say(["nail 0 0 9 9"]).starts_with("Obstacle 1:")
+    expect conversation.say(["nail 0 0 9mm 9mm"]).starts_with("Obstacle 1:")
   }
 
-  expect conversation.say(["nail 0 0 9 9"]).starts_with("! The most is 50 obstacles.")
+  expect conversation.say(["nail 0 0 9mm 9mm"]).starts_with("! The most is 50 obstacles.")
 }
 
 expect after([]).reply_to("letters", samples.shop()).starts_with("The painter has A B C ")
@@ -182,7 +182,7 @@ test "after any change, both are confirmed again" {
   change = each(
     "change surface;oval 3m 2m",
     "change margin;60",
-    "change obstacles;lamp 0 0 9 9;done",
+    "change obstacles;lamp 0 0 9mm 9mm;done",
     "change distance;10",
     "change wording;remove 2;done",
   )

@@ -35,7 +35,7 @@ test "a run of rows covers what it was asked to, wherever it starts" (
 }
 
 test "the table of widths agrees with the spans" {
-  space = of(samples.brief_of("oval 300 80", 5, ["lamp 100 30 20 10"], [])) else panic("no room")
+  space = of(samples.brief_of("oval 300 80", 5, ["lamp 100 30 20 10mm"], [])) else panic("no room")
   for row in 0..space.row_count() {
     for count in 1..=space.row_count() - row {
       width = space.spans(row, count).map(span => span.width()).max() else 0

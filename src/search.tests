@@ -70,7 +70,7 @@ test "every layout that's proposed keeps the rules" (
   set_time_limit(120s)
   phrases = (said.first_items(4) + [(0, 0)]).map(((rank, i)) => "{rank % 9 + 1} {wordings[i]}")
   obstacles = blockers.first_items(3).map(b => {
-    "x {b.left * w / 10} {b.top * h / 10} {1 + b.width * w / 20} {1 + b.height * h / 20}"
+    "x {b.left * w / 10} {b.top * h / 10} {1 + b.width * w / 20}mm {1 + b.height * h / 20}mm"
   })
 
   brief = Brief {
