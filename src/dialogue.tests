@@ -1,3 +1,5 @@
+import ./geometry { Rect }
+import ./layout { Layout }
 import ./samples
 
 // Gives the answers in turn, and returns the reply to the last one.
@@ -200,6 +202,55 @@ test "when the wording doesn't fit, the distance that's suggested works" {
   expect conversation.say(["1"]).starts_with("! No layout has that number.")
   expect asked(conversation.say(["change distance", "18", "yes"])) == "layout"
   expect conversation.say(["change margin", "150", "yes"]).contains("smallest letters")
+}
+
+// ## Arches
+
+// The layouts that are offered for these answers.
+fn offered(answers: [Str]) -> List<Layout> {
+  :choosing(layouts) = after(answers + ["done", "yes"]).order.stage else panic("none is offered")
+  layouts
+}
+
+// The rectangles that are chalked for CHOP BAR, in each layout.
+fn chop_bar_on(surface: Str) -> List<List<Rect>> {
+  offered([surface, "25", "done", "10", "1 Chop Bar"]).map(found => {
+    marks = found.blocks[0].lines.flat_map(line => line.marks)
+    marks.filter(mark => not mark.letter.is_space()).map(mark => mark.rect)
+  })
+}
+
+test "letters and their margin stay under an arch that's struck with a nail and a string" {
+  layouts = chop_bar_on("arch 2400 1200 600")
+  expect not layouts.is_empty()
+  for rect in layouts.flat_map(rects => rects.map(letter => letter.grown(25))) {
+    for x in [rect.left, rect.right] {
+      expect F64((x - 1_200).pow(2) + (rect.top - 1_500).pow(2)).sqrt() <= 1_500.5
+    }
+  }
+}
+
+fn row(top: Int, bottom: Int, spans: [(Int, Int)]) -> List<Rect> {
+  spans.map(((left, right)) => Rect { left, top, right, bottom })
+}
+
+test "an arch that rises by half its width or more is laid out under half an oval" {
+  expect chop_bar_on("arch 2000 1500 1000") == [
+    row(387, 873, [(257, 588), (647, 968), (1027, 1387), (1446, 1743)])
+      + row(985, 1471, [(442, 754), (813, 1183), (1242, 1558)]),
+    row(1072, 1406, [(26, 254), (295, 516), (557, 805), (846, 1050)])
+      + row(1072, 1406, [(1206, 1420), (1461, 1715), (1756, 1974)]),
+  ]
+  expect chop_bar_on("arch 1000 2000 900") == [
+    row(1102, 1412, [(25, 236), (274, 479), (517, 747), (785, 975)])
+      + row(1487, 1797, [(143, 342), (380, 616), (654, 856)]),
+    row(1346, 1508, [(26, 137), (157, 264), (284, 404), (424, 523)])
+      + row(1346, 1508, [(599, 703), (723, 847), (867, 973)]),
+  ]
+}
+
+test "an arch that hardly rises gets a layout" {
+  expect not chop_bar_on(each("arch 100m 1m 1", "arch 100m 1m 0")).is_empty()
 }
 
 // ## Any customer
