@@ -1,3 +1,5 @@
+import ./samples
+
 fn shape(answer: Str) -> Outline { read(answer.words().list()) }
 
 fn corners_of(answer: Str) -> List<(Int, Int)> {
@@ -28,6 +30,40 @@ test "an oval's corners are inside the real oval, but for half a millimeter at a
     down = F64(max((2 * edge.from.y - height).abs() - height % 2, 0)) / F64(height)
     expect 0.8 < across * across + down * down <= 1.000_000_001
   }
+}
+
+// The real board has no dents, so an edge is on it if both of its ends are.
+fn check_arch(width: Side, height: Side, rise: Mm) {
+  edges = arch(width, height, rise).edges
+  corners = edges.map(edge => edge.from)
+  expect corners.has(Point { x: 0, y: rise }) and corners.has(Point { x: width, y: rise })
+  for corner in corners {
+    expect corner.y <= height and samples.is_under_arch(width, rise, corner.x, corner.y)
+  }
+
+  // Little of the board is given up: a short step up and out from any edge of the top leaves it.
+  step = 3 + max(width, rise) / 1_000
+  for edge in edges.filter(side => max(side.from.y, side.to.y) <= rise) {
+    if edge.from.x > edge.to.x { continue }  // This is the bottom, if the rise is the whole height.
+    (x, y) = ((edge.from.x + edge.to.x) / 2, (edge.from.y + edge.to.y) / 2)
+    outward = if 2 * x < width { x - step } else { x + step }
+    expect not samples.is_under_arch(width, rise, outward, y - step)
+  }
+}
+
+test "an arch of any size is followed just inside its real curve" (
+  width: Side,
+  height: Side,
+  rise: Mm,
+) {
+  check_arch(width, height, min(rise, height))
+  check_arch(width, height, min(rise % (width / 2), height))
+}
+
+test "so is one that's nearly flat, or nearly half a circle" {
+  width = Side(each(50, 51, 2_400, 2_401, 99_999, 100_000))
+  rise = Mm(each(0, 1, 2, width / 2 - 1, width / 2, width / 2 + 1))
+  check_arch(width, Side(max(rise, min_side)), rise)
 }
 
 test "a shape that makes no sense is refused" {

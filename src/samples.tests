@@ -37,11 +37,10 @@ pub fn surface_of(shape: Shape, w: Int, h: Int) -> Text {
 pub fn is_on(shape: Shape, w: Int, h: Int, x: Int, y: Int) -> Bool {
   across = F64(max((2 * x - w).abs() - 1, 0)) / F64(w)
   down = F64(max((2 * y - h).abs() - 1, 0)) / F64(h)
-  is_in_oval = across * across + down * down <= 1.000_001
   0 <= x <= w and 0 <= y <= h and match shape {
     :rectangle => true
-    :oval => is_in_oval
-    :arch => 2 * y >= h - 1 or is_in_oval
+    :oval => across * across + down * down <= 1.000_001
+    :arch => is_under_arch(w, h / 2, x, y)
     :gable => y * w >= (h / 2) * (2 * x - w).abs()
     :notched => if x <= w / 2 {
       y * (w / 2) >= (h / 2) * x
@@ -49,4 +48,19 @@ pub fn is_on(shape: Shape, w: Int, h: Int, x: Int, y: Int) -> Bool {
       y * (w - w / 2) >= (h / 2) * (w - x)
     }
   }
+}
+
+// Whether a point is on or under the top of an arch. An odd width is allowed half a millimeter.
+pub fn is_under_arch(w: Int, rise: Int, x: Int, y: Int) -> Bool {
+  if y < 0 { return false }
+  if y >= rise { return 0 <= x <= w }
+
+  across = max((2 * x - w).abs() - w % 2, 0)  // from the middle, in half millimeters
+  if 2 * rise >= w {
+    return (F64(across) / F64(w)).powi(2) + (F64(rise - y) / F64(rise)).powi(2) <= 1.000_000_001
+  }
+
+  // A circle that hangs from the crown has the diameter (dx² + y²) / y if it passes through a
+  // point. This point's circle has to be no larger than the one through the shoulders.
+  (across * across + 4 * y * y) * rise <= (w * w + 4 * rise * rise) * y
 }
