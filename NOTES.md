@@ -1,7 +1,6 @@
 # Notes
 
 ## Open questions about the spec
-- **What curve is an arch?** Half an oval. A shallow arch that's cut as part of a circle has less room at its shoulders: with `arch 2400 800 400` and a margin of 20, CHOP BAR would run just off such a board. It has to be given by `corners`. The other choice is a circle's arc, which would keep to the safe side of a shallow arch of either kind.
 - **Should more be taken for a telephone number?** `024 * 412 * 3456` can be broken, as can a number with spaced colons or bullets, or with an O for a 0. An `EXT 12` can go on the next line. So can the rest of a number after its slash, if other digits happen to make the count come out even, as in `06.00-9.30 054 / 012 3456 - 020 811 2233`. Stars and bullets more often stand between items, so counting them would refuse wording that fits. The other choice is to have the customer mark each number.
 - **Should a corner or a rise need a unit when it's small?** Only an obstacle's measurements do. So `gable 3m 2m 1` has a rise of 1 mm, and the corner `2,1m` is 2 mm from the left. If meters were meant, letters can run off the real board, and only the sketch shows it. The ticket has `arch 100m 1m 1` accepted, so neither is refused.
 

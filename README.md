@@ -11,7 +11,7 @@ Each answer is one line of UTF-8. Each reply ends with a question, as `? topic: 
 
 | Question | Answers | |
 |-|-|-|
-| surface | `rectangle 3m 1m` | or `oval W H`, `arch W H RISE`, `gable W H RISE`, or `corners X,Y X,Y …` for any shape. An arch's top is half an oval |
+| surface | `rectangle 3m 1m` | or `oval W H`, `arch W H RISE`, `gable W H RISE`, or `corners X,Y X,Y …` for any shape. An arch that rises by less than half its width is the arc of the circle through its two shoulders and its crown. Any other is half an oval |
 | margin | `50` | kept from the edges and from obstacles |
 | obstacles | `shutter 2200 300 800 700`, `done` | a name, then left, top, width and height |
 | distance | `20` | meters to the road |

@@ -7,7 +7,7 @@ import ./refusal { Refusal }
 
 const min_side = 50
 const max_corners = 100
-const edges_per_half_oval = 36
+const edges_per_curve = 36
 
 // `width` and `height` are those of the smallest rectangle around the surface. All positions are
 // measured from that rectangle's top left corner.
@@ -22,7 +22,8 @@ pub type Outline {
 pub const usage = """
     rectangle WIDTH HEIGHT
     oval WIDTH HEIGHT
-    arch WIDTH HEIGHT RISE     half an oval on top, which takes up RISE of the height
+    arch WIDTH HEIGHT RISE     a curved top, which takes up RISE of the height: part of a circle
+                               if RISE is less than half of WIDTH, and otherwise half an oval
     gable WIDTH HEIGHT RISE    a pointed top, which takes up RISE of the height
     corners X,Y X,Y X,Y ...    any other shape, corner by corner, from the left and from the top
   """
@@ -70,7 +71,8 @@ fn oval(width: Mm, height: Mm) -> Outline {
 
 fn arch(width: Mm, height: Mm, rise: Mm) -> Outline {
   check_rise(rise, height)
-  with_flat_bottom("arch", width, height, half_oval(width, F64(rise)))
+  top = if 0 < 2 * rise < width { arc(width, rise) } else { half_oval(width, F64(rise)) }
+  with_flat_bottom("arch", width, height, top)
 }
 
 fn gable(width: Mm, height: Mm, rise: Mm) -> Outline {
@@ -116,18 +118,39 @@ fn polygon(corners: [Point]) -> Outline {
 
 // The top half of an oval, from left to right, with each point rounded toward the inside.
 fn half_oval(width: Mm, rise: F64) -> List<Point> {
-  List.filled_by(edges_per_half_oval + 1, step => {
-    angle = pi * F64(step) / F64(edges_per_half_oval)
+  List.filled_by(edges_per_curve + 1, step => {
+    angle = pi * F64(step) / F64(edges_per_curve)
     inset = round_up(F64(width) / 2.0 * (1.0 - angle.cos().abs()))
     Point {
-      x: if 2 * step <= edges_per_half_oval { inset } else { width - inset },
+      x: if 2 * step <= edges_per_curve { inset } else { width - inset },
       y: round_up(rise * (1.0 - angle.sin())),
     }
   })
 }
 
+// The arc of the circle through an arch's two shoulders and its crown, from left to right, with
+// each point rounded toward the inside.
+fn arc(width: Mm, rise: Mm) -> List<Point> {
+  require 0 < 2 * rise < width
+
+  shoulder_angle = 2.0 * F64(2 * rise).atan2(F64(width))  // at the center, from the crown
+  radius = F64(width * width + 4 * rise * rise) / F64(8 * rise)
+  List.filled_by(edges_per_curve + 1, step => {
+    // A shoulder isn't worked out, since the least error would be rounded up to a millimeter.
+    if step == 0 { return Point { x: 0, y: rise } }
+    if step == edges_per_curve { return Point { x: width, y: rise } }
+
+    angle = shoulder_angle * F64((2 * step - edges_per_curve).abs()) / F64(edges_per_curve)
+    inset = round_up(F64(width) / 2.0 - radius * angle.sin())
+    Point {
+      x: if 2 * step <= edges_per_curve { inset } else { width - inset },
+      y: round_up(2.0 * radius * (angle / 2.0).sin().powi(2)),
+    }
+  })
+}
+
 fn round_up(mm: F64) -> Mm {
-  Mm(mm.ceil().to_int() else panic("a point on an oval is finite"))
+  Mm(mm.ceil().to_int() else panic("a point on a curve is finite"))
 }
 
 fn with_flat_bottom(name: Str, width: Mm, height: Mm, top: [Point]) -> Outline {

@@ -16,7 +16,7 @@ expect shape("corners 0,0 1m,50cm 0,900 0,0").describe()
 test "an arch has straight sides under its curve" {
   corners = corners_of("arch 1000 800 300")
   expect [(0, 300), (500, 0), (1000, 300), (1000, 800), (0, 800)].all(point => corners.has(point))
-  expect corners.has((147, 88))  // At 45 degrees the curve passes through (146.4, 87.9).
+  expect corners.has((209, 81))  // Halfway to the crown, the arc passes through (208.5, 80.8).
 }
 
 type Side = Int where min_side <= it <= length.max_mm
