@@ -138,6 +138,18 @@ test "phrases are kept in order, and can be corrected" {
   expect conversation.say([each("replace 3 1 A", "replace 1", "remove 3")]).starts_with("! ")
 }
 
+test "the start of a telephone number isn't taken for an importance" {
+  var conversation = after(board)
+  refusal = "! Begin with the phrase's importance"
+  forgetful = each("02 44 123 456", "+1 202 555 0143", "001 Hello")
+  expect conversation.say([forgetful]).starts_with(refusal)
+
+  listed = "Phrase 1, importance 2: +1 202 555 0143\n? wording:"
+  expect conversation.say(["2 +1 202 555 0143"]).starts_with(listed)
+  expect conversation.say(["replace 1 05 44 12 34 56"]).starts_with(refusal)
+  expect conversation.say(["show"]).contains(listed)
+}
+
 test "there's a limit on phrases" {
   var conversation = after(board)
   for _ in 0..20 { expect conversation.say(["1 A"]).starts_with("Phrase 1,") }
