@@ -15,6 +15,11 @@ pub data Piece { start: Size, end: Size }
 
 // Reads an answer such as "1 God is Able".
 pub fn read(words: [Str], known: Alphabet) -> Phrase {
+  // All that's kept back from the wording is one digit, and that digit is the importance.
+  claim if succeeds {
+    words.size > 0 and words[0].size == 1 and words[0][0] - '0' == result.rank
+  }
+
   rank = Rank.of(words.first()?.to_int() else 0)
     else fail Refusal("Begin with the phrase's importance, from 1 (the most) to 9, or type done.")
   letters = known.spell(words[1..])

@@ -18,6 +18,24 @@ test "a phrase needs a rank and some letters" {
   }
 }
 
+// This tries every first word of up to three of these characters.
+test "a phrase is accepted only if it's shown back with all that was typed" {
+  characters = ["", "0", "1", "5", "9", "+", "-", ".", "(", "O", "１"]
+  var accepted = Set<Text>()
+  for a in characters {
+    for b in characters {
+      for c in characters {
+        answer = "{a}{b}{c} 44 123 456"
+        phrase = typed(answer) catch _ { continue }
+        expect "{phrase.rank} {phrase.text()}" == answer
+        _ = accepted.add("{a}{b}{c}")
+      }
+    }
+  }
+
+  expect accepted.keys().sorted() == ["1", "5", "9"]
+}
+
 test "a telephone number is one piece, however it's written" {
   number = each(
     "024 412 3456",
