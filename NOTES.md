@@ -2,13 +2,14 @@
 
 ## Open questions about the spec
 - **Should more be taken for a telephone number?** `024 * 412 * 3456` can be broken, as can a number with spaced colons or bullets, or with an O for a 0. An `EXT 12` can go on the next line. So can the rest of a number after its slash, if other digits happen to make the count come out even, as in `06.00-9.30 054 / 012 3456 - 020 811 2233`. Stars and bullets more often stand between items, so counting them would refuse wording that fits. The other choice is to have the customer mark each number.
+- **What if a number begins with a lone digit, and the importance is forgotten?** `1 202 555 0143` is read as 202 555 0143, of importance 1, because it can't be told from `1 024 412 3456`. Only the wording that's shown back, and the spelling step, reveal it.
 - **Should a corner or a rise need a unit when it's small?** Only an obstacle's measurements do. So `gable 3m 2m 1` has a rise of 1 mm, and the corner `2,1m` is 2 mm from the left. If meters were meant, letters can run off the real board, and only the sketch shows it. The ticket has `arch 100m 1m 1` accepted, so neither is refused.
 
 ## What must always hold
 1. The sign says exactly what I confirmed, in the order that I gave it.
 2. No letter crosses my margin, runs off the edge or lands on an obstacle.
 3. A less important phrase is never taller than a more important one.
-4. My telephone number is never broken across lines.
+4. My telephone number is never broken across lines, and no part of it is taken for an importance.
 5. Every phrase can be read from the road, and not just the main one.
 6. Nothing is chalked or priced until I've confirmed the spelling and the layout, and if I change anything I'm asked again.
 7. The paint that's estimated is enough for the letters, and the price is the paint plus the labor.

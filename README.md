@@ -15,7 +15,7 @@ Each answer is one line of UTF-8. Each reply ends with a question, as `? topic: 
 | margin | `50` | kept from the edges and from obstacles |
 | obstacles | `shutter 2200 300 800 700`, `done` | a name, then left, top, width and height |
 | distance | `20` | meters to the road |
-| wording | `1 Chop Bar`, `2 024 412 3456`, `done` | each phrase after its importance, from 1 (the most) to 9 |
+| wording | `1 Chop Bar`, `2 024 412 3456`, `done` | each phrase after its importance, which is exactly one digit from 1 (the most) to 9. `02` and `+1` are refused, here and in `replace` |
 | spelling | `yes` | or `no` |
 | layout | `1` | the number of the layout to confirm |
 
@@ -71,6 +71,7 @@ Those proofs start from the answers once they've been read, and stop at each let
 
 **Proved.**
 - Chalk marks and a price are only worked out for the confirmed layout, which was one of those on offer. Only the word `yes` confirms the spelling, and only its own number confirms a layout. Changing an answer takes back both confirmations.
+- A phrase is only accepted if its first word is a single digit, and that digit is its importance.
 - No answer leaves an obstacle that starts beyond the surface's width or height.
 - The area to paint is each letter's `ink` share of its rectangle, with any accent or tail. It's never short, and is over by less than a square millimeter for each letter.
 - The milliliters and the tins that are worked out for an area cover every coat of it, and one fewer of either wouldn't.

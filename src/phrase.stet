@@ -20,7 +20,7 @@ pub fn read(words: [Str], known: Alphabet) -> Phrase {
     words.size > 0 and words[0].size == 1 and words[0][0] - '0' == result.rank
   }
 
-  rank = Rank.of(words.first()?.to_int() else 0)
+  rank = rank_of(words.first() else "")
     else fail Refusal("Begin with the phrase's importance, from 1 (the most) to 9, or type done.")
   letters = known.spell(words[1..])
   if not (1 <= letters.size <= max_letters) {
@@ -28,6 +28,11 @@ pub fn read(words: [Str], known: Alphabet) -> Phrase {
   }
 
   Phrase { rank, letters }
+}
+
+// A word such as 02 or +1 is the start of a telephone number, and not an importance.
+fn rank_of(word: Str) -> Rank? {
+  if word.size == 1 { Rank.of(Int(word[0]) - '0') } else { none }
 }
 
 pub fn Phrase.text(self) -> Text { alphabet.text_of(@letters) }
