@@ -265,6 +265,26 @@ test "an arch that hardly rises gets a layout" {
   expect not chop_bar_on(each("arch 100m 1m 1", "arch 100m 1m 0")).is_empty()
 }
 
+// ## Telephone numbers
+
+// The lines of each layout that's offered on a tall, narrow board.
+fn lines_on_post(wording: Str) -> List<List<Text>> {
+  offered(["rectangle 1000 6000", "10", "done", "1", "1 {wording}"])
+    .map(found => { found.blocks[0].lines.map(line => line.text()) })
+}
+
+test "a number that's written with stars or colons stays on one line" {
+  number = each("024 * 412 * 3456", "024 : 412 : 3456")
+  expect lines_on_post(number) == [[number]]
+}
+
+test "a line may still end at a star between words, before a number, and after a comma" {
+  expect lines_on_post("FUFU * BANKU * KENKEY").any(lines => lines.size > 1)
+  expect lines_on_post("MOMO 024 412 3456").has(["MOMO", "024 412 3456"])
+  expect lines_on_post("024 412 3456, 020 811 2233")
+    == [["024 412 3456,", "020 811 2233"], ["024 412 3456, 020 811 2233"]]
+}
+
 // ## Any customer
 
 table Move        | line: Str {
