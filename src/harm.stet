@@ -112,6 +112,7 @@ spec fn goes_in_number(text: Str) -> Bool {
   is_numeral(text)
     or text is " " | "." | "(" | ")" | "+" | "-" | "–" | "—"
     or text is "\u{2010}" | "\u{2011}" | "\u{2012}" | "\u{2015}" | "\u{2212}"
+    or text is ":" | "*" | "★" | "☆" | "•" | "·" | "∙" | "●" | "◦" | "‣" | "⁃"
 }
 
 spec fn is_numeral(text: Str) -> Bool { text.size == 1 and '0' <= text[0] <= '9' }

@@ -84,6 +84,14 @@ test "any dash that a painter has can be part of a number" {
   expect read(["1", "0244", dash, "123456"], known).pieces().size == 1
 }
 
+test "a star, a colon or a bullet holds digits together, and nothing else" {
+  mark = each("*", "★", "☆", ":", "•", "·", "∙", "●", "◦", "‣", "⁃")
+  var known = samples.shop().alphabet
+  known.letters[mark] = alphabet.Glyph { width: 400, ink: 20 }
+  expect read(["1", "024", mark, "412{mark}", "34", "{mark}56"], known).pieces().size == 1
+  expect read(["1", "FUFU", mark, "024", mark, "BANKU"], known).pieces().size == 5
+}
+
 // ## Generated numbers
 // The wording is built from known numbers, so these tests need no rule for finding them.
 
@@ -108,11 +116,12 @@ fn some_number(edit rng: Rng, gaps: [Str]) -> Text {
 
 test "each number is in one piece, whatever is around it" (seed: u64) {
   var rng = random.new(seed)
-  numbers = List.filled_by(1 + rng.below(4), _ => some_number(edit rng, ["", " ", " - ", " / "]))
+  gaps = ["", " ", " - ", " / ", " * ", " : "]
+  numbers = List.filled_by(1 + rng.below(4), _ => some_number(edit rng, gaps))
   var wording = pick(edit rng, ["", "TEL. ", "SINCE 1998 - ", "BOX 1234567 ", "24/7 "])
   for i, number in numbers {
     if i > 0 {
-      wording += pick(edit rng, [" ", " - ", " / ", "/", ", ", " OR "])
+      wording += pick(edit rng, [" ", " - ", " * ", " / ", "/", ", ", " OR "])
     }
 
     wording += number
@@ -125,7 +134,9 @@ test "each number is in one piece, whatever is around it" (seed: u64) {
 test "a line may end at each slash in a list of numbers" (seed: u64) {
   var rng = random.new(seed)
   groups = List.filled_by(2 + rng.below(2), _ => {
-    List.filled_by(1 + rng.below(2), _ => some_number(edit rng, ["", " ", "-"])).join(" - ")
+    List
+      .filled_by(1 + rng.below(2), _ => some_number(edit rng, ["", " ", "-", " * ", ":"]))
+      .join(" - ")
   })
 
   expect breaks_in("TEL. {groups.join(" / ")}") == "TEL.|{groups.join(" /|")}"
