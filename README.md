@@ -65,7 +65,7 @@ Widths, rises, drops and gaps are in thousandths of a capital's height.
 - each letter stands on its baseline at its phrase's height, with its own width, accent, tail and gap
 - no letter is taller than any letter of a more important phrase, leaving aside accents and tails
 - every letter has `mm_per_meter` of height for each meter to the road, even without its accent or tail
-- no line begins inside a telephone number that's written with spaces, dashes, dots, brackets or a plus. Digits are parted at a slash only if it has at least nine on each side, and those after it begin with 0 or a plus
+- no line begins inside a telephone number that's written with spaces, dashes, dots, colons, stars, bullets, brackets or a plus. Digits are parted at a slash only if it has at least nine on each side, and those after it begin with 0 or a plus
 
 Those proofs start from the answers once they've been read, and stop at each letter's rectangle, before it's printed. src/harm.stet states them.
 

@@ -92,12 +92,19 @@ fn has_enough_digits(letters: [Letter]) -> Bool {
 }
 
 fn is_number_part(letter: Letter) -> Bool {
-  is_digit(letter) or is_dash(letter) or letter.text is " " | "." | "(" | ")" | "+"
+  is_digit(letter)
+    or is_dash(letter)
+    or is_star_or_bullet(letter)
+    or letter.text is " " | "." | ":" | "(" | ")" | "+"
 }
 
 // A painter's file may have any of Unicode's hyphens and dashes, or its minus sign.
 fn is_dash(letter: Letter) -> Bool {
   letter.text is "-" | "\u{2010}" | "\u{2011}" | "\u{2012}" | "–" | "—" | "\u{2015}" | "\u{2212}"
+}
+
+fn is_star_or_bullet(letter: Letter) -> Bool {
+  letter.text is "*" | "★" | "☆" | "•" | "·" | "∙" | "●" | "◦" | "‣" | "⁃"
 }
 
 fn is_digit(letter: Letter) -> Bool { letter.text.size == 1 and letter.text[0].is_digit() }
