@@ -278,6 +278,14 @@ test "a number that's written with stars or colons stays on one line" {
   expect lines_on_post(number) == [[number]]
 }
 
+test "a number that has an O for a 0 stays on one line, and is chalked as it was typed" {
+  number = each("O2O 811 2233", "024 412 OO56")
+  expect lines_on_post(number) == [[number]]
+
+  var conversation = after(["rectangle 1000 6000", "10", "done", "1", "1 {number}", "done", "yes"])
+  expect conversation.say(["1"]).lines().count(line => line.starts_with("  O ")) == 2
+}
+
 test "a line may still end at a star between words, before a number, and after a comma" {
   expect lines_on_post("FUFU * BANKU * KENKEY").any(lines => lines.size > 1)
   expect lines_on_post("MOMO 024 412 3456").has(["MOMO", "024 412 3456"])
