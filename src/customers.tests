@@ -38,6 +38,7 @@ const parts: List<Text> = [
   "024 412 3456",
   "+233 (0) 24 412 3456",
   "030 / 277 1234",
+  "o2O 811 OO33",
   "024 * 412 : 3456",
   "+233 / 20 811 2233",
   "0244 – 123456 / 7",

@@ -56,21 +56,36 @@ pub spec fn is_above(upper: Line, lower: Line) -> Bool {
 
 // No line begins partway through a telephone number.
 pub spec fn breaks_no_number(block: Block, phrase: Phrase) -> Bool {
+  letters = as_dialed(phrase.letters)
   every line in block.lines {
     every first in 0..line.start {
-      every last in line.start..phrase.letters.size { not is_number(phrase.letters, first, last) }
+      every last in line.start..letters.size { not is_number(letters, first, last) }
     }
   }
 }
 
 // A phrase with too few digits for two numbers isn't broken at a slash between them either.
 pub spec fn breaks_no_lone_number(block: Block, phrase: Phrase) -> Bool {
-  digits_in(phrase.letters) >= 18 or every line in block.lines {
+  letters = as_dialed(phrase.letters)
+  digits_in(letters) >= 18 or every line in block.lines {
     every first in 0..line.start {
-      every last in line.start..phrase.letters.size {
-        not looks_like_number(phrase.letters, first, last)
-      }
+      every last in line.start..letters.size { not looks_like_number(letters, first, last) }
     }
+  }
+}
+
+// The letters as someone reads them who's going to dial.
+pub spec fn as_dialed(letters: [Letter]) -> [Letter] {
+  range_list(0, letters.size).map(at => {
+    if stands_for_zero(letters, at) { Letter { ..letters[at], text: "0" } } else { letters[at] }
+  })
+}
+
+// This letter is an O, and so are any that are between it and some digit.
+pub spec fn stands_for_zero(letters: [Letter], at: Int) -> Bool {
+  0 <= at < letters.size and letters[at].text is "O" | "o" and any digit in 0..letters.size {
+    is_numeral(letters[digit].text)
+      and every k in min(at, digit) + 1..max(at, digit) { letters[k].text is "O" | "o" }
   }
 }
 

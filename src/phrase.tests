@@ -92,6 +92,19 @@ test "a star, a colon or a bullet holds digits together, and nothing else" {
   expect read(["1", "FUFU", mark, "024", mark, "BANKU"], known).pieces().size == 5
 }
 
+test "an O is only taken for a 0 if its run touches a digit" {
+  expect breaks_in("MOMO 024 412 3456 O 7 OO 8") == "MOMO|024 412 3456|O|7|OO|8"
+  expect breaks_in("2OO OO2 OO") == "2OO OO2|OO"
+  expect breaks_in("5 GO2O 4OOD 6 Õ7") == "5|GO2O 4OOD|6|Õ7"
+}
+
+test "a small o is taken for a 0 too, where the painter has one" {
+  var known = samples.shop().alphabet
+  known.letters["o"] = alphabet.Glyph { width: 500, ink: 40 }
+  phrase = read(["1", "o2o", "811", "oO33"], known)
+  expect phrase.pieces().size == 1 and phrase.text() == "o2o 811 oO33"
+}
+
 // ## Generated numbers
 // The wording is built from known numbers, so these tests need no rule for finding them.
 
@@ -114,8 +127,21 @@ fn some_number(edit rng: Rng, gaps: [Str]) -> Text {
   number
 }
 
-test "each number is in one piece, whatever is around it" (seed: u64) {
-  var rng = random.new(seed)
+// Types an O for some of the zeros, but leaves a real digit in each group.
+fn with_some_os(edit rng: Rng, wording: Str) -> Text {
+  var written = "", has_digit = false
+  for at, c in wording.char_list() {
+    is_last = wording.get(at + 1) is not some('0'..='9')
+    is_mistyped = c == '0' and (has_digit or not is_last) and rng.below(3) > 0
+    written.push_char(if is_mistyped { 'O' } else { c })
+    has_digit = c.is_digit() and (has_digit or not is_mistyped)
+  }
+
+  written
+}
+
+// Returns some numbers, and wording that has them among other words and digits.
+fn some_wording(edit rng: Rng) -> (List<Text>, Text) {
   gaps = ["", " ", " - ", " / ", " * ", " : "]
   numbers = List.filled_by(1 + rng.below(4), _ => some_number(edit rng, gaps))
   var wording = pick(edit rng, ["", "TEL. ", "SINCE 1998 - ", "BOX 1234567 ", "24/7 "])
@@ -127,8 +153,22 @@ test "each number is in one piece, whatever is around it" (seed: u64) {
     wording += number
   }
 
-  pieces = breaks_in(wording + pick(edit rng, ["", " 24 HOURS", " 24/7", " / 7"]))
+  (numbers, wording + pick(edit rng, ["", " 24 HOURS", " 24/7", " / 7"]))
+}
+
+test "each number is in one piece, whatever is around it" (seed: u64) {
+  var rng = random.new(seed)
+  (numbers, wording) = some_wording(edit rng)
+  pieces = breaks_in(wording)
   for number in numbers { expect pieces.contains(number) }
+}
+
+test "typing an O for a 0 doesn't change where a line may end" (seed: u64) {
+  var rng = random.new(seed)
+  (_, wording) = some_wording(edit rng)
+  mistyped = with_some_os(edit rng, wording)
+  expect breaks_in(mistyped).replace("O", "0") == breaks_in(wording).replace("O", "0")
+  expect breaks_in(mistyped).replace("|", " ") == mistyped
 }
 
 test "a line may end at each slash in a list of numbers" (seed: u64) {
