@@ -1,8 +1,8 @@
 # Notes
 
 ## Open questions about the spec
-- **Should more be taken for a telephone number?** A number with an O for a 0 can be broken. An `EXT 12` can go on the next line. So can the rest of a number after its slash, if other digits happen to make the count come out even, as in `06.00-9.30 054 / 012 3456 - 020 811 2233`. The other choice is to have the customer mark each number.
 - **What if a number begins with a lone digit, and the importance is forgotten?** `1 202 555 0143` is read as 202 555 0143, of importance 1, because it can't be told from `1 024 412 3456`. Only the wording that's shown back, and the spelling step, reveal it.
+- **Should a slash ever part two numbers?** It does, and the digits before it are counted across stars and colons, as across dashes. So `024 * 412 * 3456 / 020 811 2233` parts at its slash. But other digits can make the count come out even by chance, and `06:00-9:30 054 / 012 3456 - 020 811 2233` can be broken after 054. Leaving it to commas alone would end that.
 - **Should a corner or a rise need a unit when it's small?** Only an obstacle's measurements do. So `gable 3m 2m 1` has a rise of 1 mm, and the corner `2,1m` is 2 mm from the left. If meters were meant, letters can run off the real board, and only the sketch shows it. The ticket has `arch 100m 1m 1` accepted, so neither is refused.
 
 ## What must always hold
@@ -28,8 +28,9 @@
 - The search cuts the height into at most 400 rows, and rounds each line and gap up to whole rows. So wording that only just fits may be said not to: ten lines on a 3 m wall get 240 mm letters, where 250 would fit.
 - A telephone number is any digits that have only spaces, dashes of any length, dots, colons, stars, bullets, brackets or a plus between them. So dates and the like may be kept on one line too.
 - A star is any of `*★☆`, and a bullet any of `•·∙●◦‣⁃`, if the painter has it.
+- An O that counts as a zero may be a capital or a small o, and counts in the rule for slashes too.
 - A slash is part of a number, unless it has at least nine digits on each side, and a new number begins after it. A plus always begins one. A 0 does if the digits before it are whole Ghanaian numbers, with none left over.
-- Two telephone numbers with only a space, a dash, a star or the like between them stay on one line. A comma or a word between them lets them part. So does a slash, as defined above, but not in `SINCE 1998 - 024 412 3456 / 020 811 2233`, where the year spoils the count.
+- Two telephone numbers with only a space, a dash, a star or the like between them stay on one line. A word between them lets them part, as a comma does. So does a slash, as defined above, but not in `SINCE 1998 - 024 412 3456 / 020 811 2233`, where the year spoils the count.
 - Letter widths and gaps are rounded up to whole millimeters.
 - A surface is at least 50 mm each way. An outline can't touch or cross itself, and has a corner at X = 0 and one at Y = 0.
 - A length with a decimal point needs a unit, except for the distance to the road.

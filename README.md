@@ -43,6 +43,17 @@ Lengths are in millimeters unless they end in `cm`, `m`, `in` or `ft`, and posit
 
 An order may have sides of up to 100 m, 100 corners, 50 obstacles, and 20 phrases of 200 letters each.
 
+## Telephone numbers
+Digits stay on one line if they have only spaces, dashes, dots, colons, stars, bullets, brackets or a plus between them. So do those around a slash, unless it seems to stand between two whole numbers. A run of the letter O that touches a digit counts as zeros, as in `O2O 811 2233`, and is still painted as it was typed. Before the spelling is confirmed, the customer is told what will stay on one line.
+
+A comma lets two numbers part, as in `024 412 3456, 020 811 2233`.
+
+That's as far as the guessing goes, so a line can still end:
+- at a word, so the `EXT 12` of `024 412 3456 EXT 12` can go on the next line
+- at a comma or any other mark inside a number, as in `024, 412, 3456` or `024 # 412 3456`
+- beside an O that touches no digit, as in `+233 (O) 24 412 3456`, or another letter that stands for a digit, as in `024 I12 3456`
+- at a slash inside a number, if other digits happen to make what's before it look like whole numbers, as in `06:00-9:30 054 / 012 3456 - 020 811 2233`
+
 ## The painter's file
 painter.json is a sample with made-up measurements and rates, for a painter to replace with their own. It has capitals, with those of Twi, Ga and Ewe. A small letter that isn't in the file becomes its capital, before the spelling is confirmed.
 
@@ -65,7 +76,7 @@ Widths, rises, drops and gaps are in thousandths of a capital's height.
 - each letter stands on its baseline at its phrase's height, with its own width, accent, tail and gap
 - no letter is taller than any letter of a more important phrase, leaving aside accents and tails
 - every letter has `mm_per_meter` of height for each meter to the road, even without its accent or tail
-- no line begins inside a telephone number that's written with spaces, dashes, dots, colons, stars, bullets, brackets or a plus. Digits are parted at a slash only if it has at least nine on each side, and those after it begin with 0 or a plus
+- no line begins inside a telephone number that's written with spaces, dashes, dots, colons, stars, bullets, brackets or a plus, counting a run of Os that touches a digit as zeros. Digits are parted at a slash only if it has at least nine on each side, and those after it begin with 0 or a plus
 
 Those proofs start from the answers once they've been read, and stop at each letter's rectangle, before it's printed. src/harm.stet states them.
 
@@ -78,8 +89,8 @@ Those proofs start from the answers once they've been read, and stop at each let
 - The time is the setup, the minutes for each letter and the filling of every coat, rounded up to a minute. The total is the tins plus that time at the hourly price, and more work never costs less.
 
 **Only tested.**
-- Reading the answers: splitting a line into words, reading lengths, turning a shape into edges, and finding each letter and its gap in the painter's file.
-- That such a slash is really between two numbers, and not inside one of several. NOTES.md lists the ways to write a number that can still be broken.
+- Reading the answers: splitting a line into words, reading lengths, asking for an obstacle's unit, turning a shape into edges that lie inside its curve, and finding each letter and its gap in the painter's file.
+- That such a slash is really between two numbers, and not inside one of several. The ways to write a number that can still be broken are listed above.
 - That a layout is found when one fits, within the limits in NOTES.md, and that the check accepts a good one.
 - All that's printed, and passing the area on to the price. src/printed.tests takes generated orders and painters through the dialogue, and reads the table of marks back for each layout on offer. The table has to keep the rules for what the customer typed, and agree with the sketch and the summary that had its number, and with the price.
 - test/run.stet runs the largest orders, and 100 customers at once, through the built server.

@@ -7,6 +7,28 @@ import ./harm
 const prefixes: [Str] = ["0", "233", "2330", "00233", "002330"]
 const digits_in_number = 9
 
+// Returns the letters with a 0 for each O in a run that touches a digit. These are the letters to
+// look for numbers in, but they aren't what's painted.
+pub fn as_dialed(letters: [Letter]) -> List<Letter> {
+  claim result == harm.as_dialed(letters)
+
+  List.filled_by(letters.size, at => {
+    if stands_for_zero(letters, at) { Letter { ..letters[at], text: "0" } } else { letters[at] }
+  })
+}
+
+fn stands_for_zero(letters: [Letter], at: Size) -> Bool {
+  require at < letters.size
+  claim result == harm.stands_for_zero(letters, at)
+
+  if not is_o(letters[at]) { return false }
+  var start = at, end = at + 1
+  while start > 0 and is_o(letters[start - 1]) { start -= 1 }
+  while end < letters.size and is_o(letters[end]) { end += 1 }
+
+  (start > 0 and is_digit(letters[start - 1])) or (end < letters.size and is_digit(letters[end]))
+}
+
 // Whether the space at `at` has part of one number on each side.
 pub fn is_inside_number(letters: [Letter], at: Size) -> Bool {
   require at < letters.size
@@ -106,5 +128,8 @@ fn is_dash(letter: Letter) -> Bool {
 fn is_star_or_bullet(letter: Letter) -> Bool {
   letter.text is "*" | "★" | "☆" | "•" | "·" | "∙" | "●" | "◦" | "‣" | "⁃"
 }
+
+// A small o stays small if the painter has one.
+fn is_o(letter: Letter) -> Bool { letter.text is "O" | "o" }
 
 fn is_digit(letter: Letter) -> Bool { letter.text.size == 1 and letter.text[0].is_digit() }

@@ -37,15 +37,18 @@ fn rank_of(word: Str) -> Rank? {
 
 pub fn Phrase.text(self) -> Text { alphabet.text_of(@letters) }
 
-// Whether a line may end just before `at`. The space there is then left out.
-pub fn Phrase.can_break_at(self, at: Size) -> Bool {
-  at < @letters.size and @letters[at].is_space() and not phone.is_inside_number(@letters, at)
+// For each letter, whether it's a space at which a line may end. That space is then left out.
+pub fn Phrase.breaks(self) -> List<Bool> {
+  dialed = phone.as_dialed(@letters)
+  List.filled_by(@letters.size, at => {
+    @letters[at].is_space() and not phone.is_inside_number(dialed, at)
+  })
 }
 
 pub fn Phrase.pieces(self) -> List<Piece> {
   var found = List<Piece>(), start = 0
-  for at in 0..@letters.size {
-    if @can_break_at(at) and not @is_lone_mark(at + 1) {
+  for at, can_break in @breaks() {
+    if can_break and not @is_lone_mark(at + 1) {
       found.push(Piece { start, end: at })
       start = at + 1
     }

@@ -30,18 +30,19 @@ pub fn hold(brief: Brief, layout: Layout) -> Bool {
 
   layout.blocks.size == brief.phrases.size
     and every i, block in layout.blocks {
-      spells(block, brief.phrases[i]) and block.height >= brief.min_height and fits(block, brief)
+      spells(block, brief.phrases[i])
+        and keeps_numbers_whole(block, brief.phrases[i])
+        and block.height >= brief.min_height
+        and fits(block, brief)
     }
     and respects_ranks(layout.blocks, brief.phrases)
     and runs_downward(layout.blocks)
 }
 
-// The lines hold all of the phrase's letters in order, and end only where a line may end.
+// The lines hold all of the phrase's letters in order, and only a space is left out between two.
 fn spells(block: Block, phrase: Phrase) -> Bool {
   claim if result { harm.loses_no_letter(block, phrase) }
   claim if result { harm.adds_no_letter(block, phrase) }
-  claim if result { harm.breaks_no_number(block, phrase) }
-  claim if result { harm.breaks_no_lone_number(block, phrase) }
 
   lines = block.lines
   var next = 0  // where the next line has to start
@@ -53,11 +54,20 @@ fn spells(block: Block, phrase: Phrase) -> Bool {
     }
 
     if line.start != next or not copies_from(line, phrase) { return false }
-    if n > 0 and not phrase.can_break_at(line.start - 1) { return false }
+    if n > 0 and not phrase.letters[line.start - 1].is_space() { return false }
     next = line.end() + 1
   }
 
   next == phrase.letters.size + 1
+}
+
+// Each line begins at the start of the phrase, or just after a place where a line may end.
+fn keeps_numbers_whole(block: Block, phrase: Phrase) -> Bool {
+  claim if result { harm.breaks_no_number(block, phrase) }
+  claim if result { harm.breaks_no_lone_number(block, phrase) }
+
+  breaks = phrase.breaks()
+  block.lines.all(line => line.start == 0 or breaks.get(line.start - 1) == true)
 }
 
 fn copies_from(line: Line, phrase: Phrase) -> Bool {
