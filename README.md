@@ -50,7 +50,7 @@ A comma lets two numbers part, as in `024 412 3456, 020 811 2233`.
 
 That's as far as the guessing goes, so a line can still end:
 - at a word, so the `EXT 12` of `024 412 3456 EXT 12` can go on the next line
-- at a comma or any other mark inside a number, as in `024, 412, 3456` or `024 # 412 3456`
+- at a comma inside a number, or a mark that isn't named above, as in `024, 412, 3456` or `024 # 412 3456`
 - beside an O that touches no digit, as in `+233 (O) 24 412 3456`, or another letter that stands for a digit, as in `024 I12 3456`
 - at a slash inside a number, if other digits happen to make what's before it look like whole numbers, as in `06:00-9:30 054 / 012 3456 - 020 811 2233`
 

@@ -20,7 +20,7 @@ fn main() {
 
   if Exec.stream(server, :output)?.next() is none { panic("the server didn't start") }
 
-  for surface in ["rectangle 100m 100m", "oval 100m 100m", comb()] {
+  for surface in ["rectangle 100m 100m", "oval 100m 100m", "arch 100m 100m 49999", comb()] {
     started = Clock.monotonic()
     check_order(port, largest_order(surface), letters: 20 * 100)
     Console.print("the largest order took {Clock.monotonic() - started}")
