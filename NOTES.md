@@ -1,31 +1,35 @@
 # Notes
 
 ## Open questions about the spec
-- **What if a number begins with a lone digit, and the importance is forgotten?** `1 202 555 0143` is read as 202 555 0143, of importance 1, because it can't be told from `1 024 412 3456`. Only the wording that's shown back, and the spelling step, reveal it.
-- **Should a slash ever part two numbers?** It does, and the digits before it are counted across stars and colons, as across dashes. So `024 * 412 * 3456 / 020 811 2233` parts at its slash. But other digits can make the count come out even by chance, and `06:00-9:30 054 / 012 3456 - 020 811 2233` can be broken after 054. Leaving it to commas alone would end that.
-- **Should a corner or a rise need a unit when it's small?** Only an obstacle's measurements do. So `gable 3m 2m 1` has a rise of 1 mm, and the corner `2,1m` is 2 mm from the left. If meters were meant, letters can run off the real board, and only the sketch shows it. The ticket has `arch 100m 1m 1` accepted, so neither is refused.
+- **Should a lesser phrase grow to fill a roomy panel?** For now it doesn't. Each importance is a step smaller than the one before it, as on any sign. So when OPEN is held to 300 mm by a small panel, a lesser BAR gets at most 210 mm, however large its own panel is.
 
 ## What must always hold
-1. The sign says exactly what I confirmed, in the order that I gave it.
+1. The sign says exactly what I confirmed, in the order that I gave it. If it has panels, it's read panel by panel.
 2. No letter crosses my margin, runs off the edge or lands on an obstacle.
-3. A less important phrase is never taller than a more important one.
+3. A less important phrase is never taller than a more important one, whichever panel it's in.
 4. My telephone number is never broken across lines, and no part of it is taken for an importance.
 5. Every phrase can be read from the road, and not just the main one.
-6. Nothing is chalked or priced until I've confirmed the spelling and the layout, and if I change anything I'm asked again.
+6. Nothing is chalked or priced until I've confirmed the spelling and the layout, and if I change anything I'm asked again. That includes changing a panel or moving a phrase.
 7. The paint that's estimated is enough for the letters, and the price is the paint plus the labor.
+8. Every letter is in the panel that I chose for it, and keeps my margin from that panel's edges.
 
 ## Other rules
 - Each phrase starts on a new line, and a line ends only at a space. Words are never hyphenated or squeezed.
 - A slash or a short dash that stands alone stays on the line of the word before it.
-- If the wording can't all be read from the road, no layout is offered, and the customer is told from how far it could be read.
+- If the wording can't all be read from the road, no layout is offered, and the customer is told from how far it could be read. They're also told each panel whose phrases don't fit at the least readable height.
 - A phrase's height is that of its capitals, without accents and tails, both for importance and for reading from the road. So an Ã or a Q in a lesser phrase can reach further than a greater one's letters.
-- Phrases of equal importance have the same height. Only the order of the importances matters, and not how far apart their numbers are.
+- Phrases of equal importance have the same height, across the whole sign. Only the order of the importances matters, and not how far apart their numbers are.
 - A less important phrase may be as tall as a more important one when both are at the least readable height.
-- Lines run from top to bottom, one at each level. For now, a line uses just one side of an obstacle, so a shop front with a door up its middle may be lettered on one side only.
+- Within a panel, or on a surface that has none, lines run from top to bottom, one at each level. A line uses just one side of an obstacle, so it takes a panel on each side to letter both.
+- A panel that's full of lesser phrases doesn't hold down a more important phrase in another.
+- Lines in different panels are kept apart only by the margin, and not by the painter's gap between lines. They aren't lined up with each other.
+- An empty panel stays bare, even if it's too small for the margin.
+- Panels can be given before the surface, which then has to hold them.
+- Two lines are level in the sketch if the middle of one is between the other's ruled lines, and their middles are less than a row of the sketch apart.
 - Evenly spaced lines matter more than the tightest packing, so every line of a phrase leaves room for the phrase's accents and tails. BEST QUAY FISH is refused in 100 mm letters on `rectangle 500 400` with a margin of 20, though it could be squeezed in.
 - The margin is measured across and down from a letter's rectangle, so it's a little wider along a slope or a curve. Obstacles get the same margin.
 - A curve is followed by straight edges just inside it. They never stray more than half a millimeter outside.
-- The search cuts the height into at most 400 rows, and rounds each line and gap up to whole rows. So wording that only just fits may be said not to: ten lines on a 3 m wall get 240 mm letters, where 250 would fit.
+- The search cuts the height of each panel, or of a surface that has none, into at most 400 rows, and rounds each line and gap up to whole rows. So wording that only just fits may be said not to: ten lines on a 3 m wall get 240 mm letters, where 250 would fit.
 - A telephone number is any digits that have only spaces, dashes of any length, dots, colons, stars, bullets, brackets or a plus between them. So dates and the like may be kept on one line too.
 - A star is any of `*★☆`, and a bullet any of `•·∙●◦‣⁃`, if the painter has it.
 - An O that counts as a zero may be a capital or a small o, and counts in the rule for slashes too.
@@ -34,6 +38,7 @@
 - Letter widths and gaps are rounded up to whole millimeters.
 - A surface is at least 50 mm each way. An outline can't touch or cross itself, and has a corner at X = 0 and one at Y = 0.
 - A length with a decimal point needs a unit, except for the distance to the road.
+- A bare 1 to 19 is refused as a rise, a corner's X or Y, or a measurement of an obstacle or a panel. The margin and the distance need no unit.
 - An obstacle's name has no digits, so that a measurement can't be taken for part of it.
 - An obstacle that starts beyond the surface is refused. Obstacles stay where they are when the surface is changed, and a surface that would leave one beyond it is refused.
 - The price covers the lettering, on a surface that's ready for it. It leaves out the background.
