@@ -39,7 +39,7 @@ After `yes` come the layouts, and after `1` the marks and the price. In part:
     Labor: 2 h 32 min for 17 letters: GHS 88.67
     Total: GHS 126.67
 
-Lengths are in millimeters unless they end in `cm`, `m`, `in` or `ft`, and positions are from the left and the top. An obstacle's measurement from 1 to 19 is refused without a unit, so write `2m` or `12mm`. A 0 needs none, and a bare 20 or more is millimeters. At any time you can type `help`, `show`, `letters`, `change TOPIC`, `new` or `quit`. In a list, `remove 2` takes out an item, and `replace 2 1 New words` corrects a phrase.
+Lengths are in millimeters unless they end in `cm`, `m`, `in` or `ft`, and positions are from the left and the top. A rise, a corner's X or Y, or an obstacle's measurement from 1 to 19 is refused without a unit, so write `2m` or `12mm`. A 0 needs none, and a bare 20 or more is millimeters. At any time you can type `help`, `show`, `letters`, `change TOPIC`, `new` or `quit`. In a list, `remove 2` takes out an item, and `replace 2 1 New words` corrects a phrase.
 
 An order may have sides of up to 100 m, 100 corners, 50 obstacles, and 20 phrases of 200 letters each.
 
@@ -53,6 +53,8 @@ That's as far as the guessing goes, so a line can still end:
 - at a comma inside a number, or a mark that isn't named above, as in `024, 412, 3456` or `024 # 412 3456`
 - beside an O that touches no digit, as in `+233 (O) 24 412 3456`, or another letter that stands for a digit, as in `024 I12 3456`
 - at a slash inside a number, if other digits happen to make what's before it look like whole numbers, as in `06:00-9:30 054 / 012 3456 - 020 811 2233`
+
+And if the importance is forgotten before a number that begins with a lone digit, that digit is taken for it. `1 202 555 0143` is read as 202 555 0143, of importance 1, because it can't be told from `1 024 412 3456`. The wording that's shown back, and the spelling step, reveal it.
 
 ## The painter's file
 painter.json is a sample with made-up measurements and rates, for a painter to replace with their own. It has capitals, with those of Twi, Ga and Ewe. A small letter that isn't in the file becomes its capital, before the spelling is confirmed.
@@ -89,7 +91,7 @@ Those proofs start from the answers once they've been read, and stop at each let
 - The time is the setup, the minutes for each letter and the filling of every coat, rounded up to a minute. The total is the tins plus that time at the hourly price, and more work never costs less.
 
 **Only tested.**
-- Reading the answers: splitting a line into words, reading lengths, asking for an obstacle's unit, turning a shape into edges that lie inside its curve, and finding each letter and its gap in the painter's file.
+- Reading the answers: splitting a line into words, reading lengths, asking for a missing unit, turning a shape into edges that lie inside its curve, and finding each letter and its gap in the painter's file.
 - That such a slash is really between two numbers, and not inside one of several. The ways to write a number that can still be broken are listed above.
 - That a layout is found when one fits, within the limits in NOTES.md, and that the check accepts a good one.
 - All that's printed, and passing the area on to the price. src/printed.tests takes generated orders and painters through the dialogue, and reads the table of marks back for each layout on offer. The table has to keep the rules for what the customer typed, and agree with the sketch and the summary that had its number, and with the price.

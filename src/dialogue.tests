@@ -94,6 +94,20 @@ test "an obstacle's small measurement is refused until it has a unit" {
     """)
 }
 
+test "a small rise or corner is refused until it has a unit" {
+  (bare, with_unit) = each(
+    ("gable 3m 2m 1", "gable 3m 2m 1m"),
+    ("arch 100m 1m 1", "arch 100m 1m 1mm"),
+    ("arch 3m 1m 19", "arch 3m 1m 20"),
+    ("corners 0,0 3m,0 3m,2m 2,1m 0,2m", "corners 0,0 3m,0 3m,2m 2m,1m 0,2m"),
+    ("corners 0,0 3m,0 3m,2m 2m,19 0,2m", "corners 0,0 3m,0 3m,2m 2m,20 0,2m"),
+  )
+  var conversation = Dialogue.new()
+  refusal = conversation.say([bare])
+  expect refusal.starts_with("! ") and refusal.contains("a unit") and asked(refusal) == "surface"
+  expect conversation.say([with_unit]).starts_with("Surface:")
+}
+
 test "the margin and the distance need no unit, however small" {
   expect after(["rectangle 3m 1m", "2", "done", "2"])
     .reply_to("show", samples.shop())
@@ -262,7 +276,7 @@ test "an arch that rises by half its width or more is laid out under half an ova
 }
 
 test "an arch that hardly rises gets a layout" {
-  expect not chop_bar_on(each("arch 100m 1m 1", "arch 100m 1m 0")).is_empty()
+  expect not chop_bar_on(each("arch 100m 1m 1mm", "arch 100m 1m 0")).is_empty()
 }
 
 // ## Telephone numbers

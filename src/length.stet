@@ -3,6 +3,7 @@ import ./refusal { Refusal }
 
 pub const max_mm = 100_000
 const max_distance = 1_000_000
+const least_without_unit = 20
 
 // A length on a surface, or a position that's measured from its left or its top.
 pub type Mm = Int where 0 <= it <= max_mm
@@ -28,6 +29,17 @@ pub fn read(word: Str) -> Mm {
   }
 
   Mm.of(read_mm(word, :mm)) else fail Refusal("\"{word}\" is more than {max_mm / 1_000} m.")
+}
+
+// Reads a length that says where letters may go. Whoever types a bare 2 likely means meters or
+// feet, and letters would then land on the real obstacle, or run off the real board.
+pub fn read_measurement(word: Str) -> Mm {
+  mm = read(word)
+  if 0 < mm < least_without_unit and word.chars.all(c => c.is_digit()) {
+    fail Refusal("Give \"{word}\" a unit, as in {word}m, {word}ft or {word}mm.")
+  }
+
+  mm
 }
 
 // Reads a distance such as "15", "15m" or "50ft". It's in meters unless it has a unit.

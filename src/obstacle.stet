@@ -5,8 +5,6 @@ import ./length { Mm }
 import ./outline { Outline }
 import ./refusal { Refusal }
 
-const least_without_unit = 20
-
 pub data Obstacle { name: Text, left: Mm, top: Mm, width: Mm, height: Mm }
 
 // Reads an answer such as "roller shutter 600 900 1800 2100".
@@ -23,23 +21,13 @@ pub fn read(words: [Str]) -> Obstacle {
     fail Refusal("Give one obstacle: a name with no digits, then four lengths like 2200 or 87in.")
   }
 
-  sizes = words.last_items(4).map(word => read_measurement(word))
+  sizes = words.last_items(4).map(word => length.read_measurement(word))
   obstacle = Obstacle { name, left: sizes[0], top: sizes[1], width: sizes[2], height: sizes[3] }
   if obstacle.width == 0 or obstacle.height == 0 {
     fail Refusal("An obstacle needs a width and a height.")
   }
 
   obstacle
-}
-
-// Whoever types a bare 2 likely means meters or feet, and the real obstacle would be painted over.
-fn read_measurement(word: Str) -> Mm {
-  mm = length.read(word)
-  if 0 < mm < least_without_unit and word.chars.all(c => c.is_digit()) {
-    fail Refusal("Give \"{word}\" a unit, as in {word}m, {word}ft or {word}mm.")
-  }
-
-  mm
 }
 
 pub fn Obstacle.rect(self) -> Rect {

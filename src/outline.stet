@@ -32,8 +32,10 @@ pub fn read(words: [Str]) -> Outline {
   match words {
     ["rectangle", width, height] => rectangle(read_side(width), read_side(height))
     ["oval", width, height] => oval(read_side(width), read_side(height))
-    ["arch", width, height, rise] => arch(read_side(width), read_side(height), length.read(rise))
-    ["gable", width, height, rise] => gable(read_side(width), read_side(height), length.read(rise))
+    ["arch", width, height, rise] =>
+      arch(read_side(width), read_side(height), length.read_measurement(rise))
+    ["gable", width, height, rise] =>
+      gable(read_side(width), read_side(height), length.read_measurement(rise))
     ["corners", ..] => polygon(words[1..].map(word => read_corner(word)))
     else => fail Refusal("Give the shape and then its size, in one of these ways:\n{usage}")
   }
@@ -56,7 +58,7 @@ fn check_side(side: Mm) {
 fn read_corner(word: Str) -> Point {
   (x, rest) = word.cut(',')
   y = rest else fail Refusal("\"{word}\" isn't a corner. Write one as 1200,450 with no space.")
-  Point { x: length.read(x), y: length.read(y) }
+  Point { x: length.read_measurement(x), y: length.read_measurement(y) }
 }
 
 fn rectangle(width: Mm, height: Mm) -> Outline {

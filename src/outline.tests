@@ -78,7 +78,7 @@ test "a shape that makes no sense is refused" {
     "corners 0,0 500,500",
     "corners 0,0 500 0,500",
     "corners 0,0 500,0 500,20",
-    "corners 9,9 500,9 500,500",
+    "corners 9mm,9mm 500,9mm 500,500",
     "corners 0,0 500,0 0,500 500,500",
   )
   expect shape(answer) fails Refusal { .. }

@@ -128,11 +128,11 @@ fn some_surface(edit rng: random.Rng) -> Text {
   size = "{4 * across + rng.below(2)} {4 * down + rng.below(2)}"
   match rng.below(9) {
     0 => "oval {size}"
-    1 => "arch {size} {rng.below(5) * down}"
-    2 => "gable {size} {rng.below(5) * down}"
+    1 => "arch {size} {rng.below(5) * down}mm"
+    2 => "gable {size} {rng.below(5) * down}mm"
     else => {
       corners =
-        List.filled_by(3 + rng.below(5), _ => "{rng.below(5) * across},{rng.below(5) * down}")
+        List.filled_by(3 + rng.below(5), _ => "{rng.below(5) * across}mm,{rng.below(5) * down}mm")
       "corners {corners.join(" ")}"
     }
   }
