@@ -2,11 +2,13 @@
 import ./length { Mm }
 import ./obstacle { Obstacle }
 import ./outline { Outline }
+import ./panel { Panel }
 import ./phrase { Phrase }
 import ./refusal { Refusal }
 import ./road { Road }
 
 const max_obstacles = 50
+const max_panels = 8
 const max_phrases = 20
 
 // All that a layout depends on.
@@ -24,6 +26,7 @@ pub data Draft {
   margin: Mm? = none,
   obstacles: List<Obstacle> = [],
   road: Road? = none,
+  panels: List<Panel> = [],
   phrases: List<Phrase> = [],
 }
 
@@ -55,6 +58,12 @@ pub fn Draft.set_outline(edit self, take shape: Outline) {
     )
   }
 
+  if @panels.first_where(panel => not panel.is_within(shape)) is some(panel) {
+    fail Refusal(
+      "Panel {panel.name} wouldn't be within that surface. Correct the size, or type change panels."
+    )
+  }
+
   @outline = shape
 }
 
@@ -69,6 +78,32 @@ pub fn Draft.add_obstacle(edit self, take obstacle: Obstacle) {
   @obstacles.push(obstacle)
 }
 
+// Adds a panel, or changes the measurements of the one that has its name.
+pub fn Draft.set_panel(edit self, take panel: Panel) {
+  at = @find_panel(panel.name) else @panels.size
+  if at >= max_panels { fail Refusal("The most is {max_panels} panels.") }
+  if @outline is some(shape) and not panel.is_within(shape) {
+    fail Refusal("That isn't within the surface, which is {shape.width} by {shape.height} mm.")
+  }
+
+  for i, other in @panels {
+    if i < at { check_order(other, panel) }
+    if i > at { check_order(panel, other) }
+  }
+
+  if at < @panels.size { @panels[at] = panel } else { @panels.push(panel) }
+}
+
+fn Draft.find_panel(self, name: Str) -> Int? { @panels.find_where(panel => panel.name == name) }
+
+fn check_order(earlier: Panel, later: Panel) {
+  if not later.follows(earlier) {
+    fail Refusal(
+      "Panel {later.name} is read after panel {earlier.name}, so it has to be wholly below it or wholly to its right."
+    )
+  }
+}
+
 pub fn Draft.add_phrase(edit self, take phrase: Phrase) {
   if @phrases.size >= max_phrases { fail Refusal("The most is {max_phrases} phrases.") }
   @phrases.push(phrase)
@@ -80,6 +115,10 @@ pub fn Draft.replace_phrase(edit self, number: Str, take phrase: Phrase) {
 
 pub fn Draft.remove_obstacle(edit self, number: Str) {
   _ = @obstacles.remove(index_of(number, @obstacles.size))
+}
+
+pub fn Draft.remove_panel(edit self, number: Str) {
+  _ = @panels.remove(index_of(number, @panels.size))
 }
 
 pub fn Draft.remove_phrase(edit self, number: Str) {

@@ -10,6 +10,7 @@ import ./obstacle
 import ./order { Order }
 import ./outline
 import ./painter { Painter }
+import ./panel
 import ./phrase
 import ./refusal { Refusal }
 import ./road { Road }
@@ -22,6 +23,7 @@ table Topic | question: Str {
   obstacles | "Add one as NAME LEFT TOP WIDTH HEIGHT, such as a shutter, or type done."
   distance  | "From how many meters must it be read? For example: 20"
   wording   | "Add a phrase after its importance (1 is the most), as in 1 God is Able, or type done."
+  panels    | "Add one as NAME LEFT TOP WIDTH HEIGHT, such as a pier, or type done."
 }
 
 const help: Text = """
@@ -39,7 +41,9 @@ const help: Text = """
 
 pub type Dialogue {
   order: Order = Order.new(),
-  topics: List<Topic> = copy Topic.all,  // What's left to ask before the confirmations.
+
+  // What's left to ask before the confirmations. Panels are only asked about on request.
+  topics: List<Topic> = [:surface, :margin, :obstacles, :distance, :wording],
   pub readonly is_over: Bool = false,
 }
 
@@ -100,7 +104,7 @@ fn Dialogue.return_to(edit self, topic: Topic) -> Text {
 }
 
 fn Dialogue.answer(edit self, topic: Topic, line: Str, shop: Painter) -> Text {
-  is_list = topic is :obstacles | :wording
+  is_list = topic is :obstacles | :wording | :panels
   if is_list and unicode.trim(line).equals_no_case_ascii("done") {
     if topic is :wording and @order.draft.phrases.is_empty() {
       fail Refusal("A sign needs a phrase.")
@@ -130,6 +134,7 @@ fn record(edit draft: Draft, topic: Topic, line: Str, shop: Painter) {
   claim topic is :margin or draft.margin == old draft.margin
   claim topic is :obstacles or draft.obstacles == old draft.obstacles
   claim topic is :distance or draft.road == old draft.road
+  claim topic is :panels or draft.panels == old draft.panels
   claim topic is :wording or draft.phrases == old draft.phrases
 
   // No answer leaves an obstacle where it can't be, and so the real one unguarded.
@@ -149,6 +154,8 @@ fn record(edit draft: Draft, topic: Topic, line: Str, shop: Painter) {
     (:wording, ["replace", number, ..]) =>
       draft.replace_phrase(number, phrase.read(as_typed[2..], shop.alphabet))
     (:wording, _) => draft.add_phrase(phrase.read(as_typed, shop.alphabet))
+    (:panels, ["remove", number]) => draft.remove_panel(number)
+    (:panels, _) => draft.set_panel(panel.read(words))
   }
 }
 
@@ -159,6 +166,7 @@ fn show_topic(draft: Draft, topic: Topic) -> Text {
     :obstacles => show.obstacles(draft)
     :distance => show.distance(draft)
     :wording => show.wording(draft)
+    :panels => show.panels(draft)
   }
 }
 

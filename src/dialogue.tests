@@ -307,6 +307,83 @@ test "a line may still end at a star between words, before a number, and after a
     == [["024 412 3456,", "020 811 2233"], ["024 412 3456, 020 811 2233"]]
 }
 
+// ## Panels
+
+// A shop front with a board over its shutter and a pier on each side, at the panels question.
+fn front() -> Dialogue {
+  var conversation = after(["rectangle 5m 3m", "80", "shutter 1500 800 2000 2200", "done", "50"])
+  _ = conversation.say(["1 God is Able Chop Bar", "2 024 412 3456"])
+  for dish in "Fufu Banku Kenkey Waakye Jollof Tilapia Goat Chicken Beans Eggs".words() {
+    _ = conversation.say(["3 {dish}"])
+  }
+
+  _ = conversation.say(["done", "change panels"])
+  _ = conversation.say(["top 0 0 5000 800", "left 0 800 1500 2200", "right 3500 800 1500 2200"])
+  conversation
+}
+
+test "a panel that's given again keeps its place, whatever its case" {
+  var conversation = front()
+  listed = """
+    Panel 1: top, 5000 by 750 mm, 0 from the left and 0 from the top
+    Panel 2: left, 1500 by 2200 mm, 0 from the left and 800 from the top
+    Panel 3: right, 1500 by 2200 mm, 3500 from the left and 800 from the top
+
+    """
+  expect conversation.say(["Top 0 0 5m 750"]).starts_with(listed)
+  expect conversation.say(["show"]).contains("{listed}Phrase 1,")
+  expect conversation.say(["remove 1"]).starts_with("Panel 1: left,")
+  expect asked(conversation.say(["done"])) == "spelling"
+}
+
+test "a bad panel is refused with its reason, and changes nothing" {
+  var conversation = front()
+  before = conversation.say(["show"])
+  (answer, reason) = each(
+    ("right 3500 800 1501 2200", "within the surface"),
+    ("right 3500 800 1500 2201", "within the surface"),
+    ("right 3500 799 1500 2200", "right is read after panel top"),
+    ("top 0 0 5000 801", "left is read after panel top"),
+    ("left 0 800 3501 2200", "right is read after panel left"),
+    ("door 1500 800 2000 2200", "door is read after panel right"),
+    ("right 3500 800 1500 2", "a unit"),
+    ("right 3500 800 0 2200", "a width and a height"),
+    ("right 3500 800 1500 0", "a width and a height"),
+    ("right pier 3500 800 1500 2200", "one-word name"),
+    ("right 3500 800 1500", "NAME LEFT TOP WIDTH HEIGHT"),
+    ("right2 3500 800 1500 2200", "a to z"),
+    ("ɔpon 3500 800 1500 2200", "a to z"),
+    ("remove 4", "that number"),
+  )
+  refusal = conversation.say([answer]).lines()[0]
+  expect refusal.starts_with("! ") and refusal.contains(reason)
+  expect conversation.say(["show"]) == before
+}
+
+test "a surface has to hold the panels, even those that were given before it" {
+  var conversation = if each(true, false) {
+    front()
+  } else {
+    after(["change panels", "right 3500 800 1500 2200", "done"])
+  }
+
+  _ = conversation.say(["change surface"])
+  before = conversation.say(["show"])
+  expect conversation.say([each("rectangle 4m 3m", "rectangle 5m 2999")]).starts_with("! Panel ")
+  expect conversation.say(["show"]) == before
+  expect conversation.say(["oval 5m 3m"]).starts_with("Surface:")
+}
+
+test "there's a limit on panels, at which one can still be changed" {
+  var conversation = after(board + ["change panels"])
+  for i, name in "abcdefgh".char_list() {
+    expect conversation.say(["{name} {100 * i} 0 100 100"]).starts_with("Panel 1:")
+  }
+
+  expect conversation.say(["i 800 0 100 100"]).starts_with("! The most is 8 panels.")
+  expect conversation.say(["h 700 0 200 100"]).contains("Panel 8: h, 200 by 100")
+}
+
 // ## Any customer
 
 table Move        | line: Str {

@@ -26,6 +26,12 @@ pub fn distance(draft: Draft) -> Text {
   "Distance: {length.in_meters(road.distance)}, so letters are at least {road.min_height} mm high\n"
 }
 
+pub fn panels(draft: Draft) -> Text {
+  var out = ""
+  for i, panel in draft.panels { out.add("Panel {i + 1}: {panel.describe()}\n") }
+  out
+}
+
 pub fn wording(draft: Draft) -> Text {
   var out = ""
   for i, phrase in draft.phrases {
@@ -36,7 +42,7 @@ pub fn wording(draft: Draft) -> Text {
 }
 
 pub fn answers(draft: Draft) -> Text {
-  "{surface(draft)}{margin(draft)}{obstacles(draft)}{distance(draft)}{wording(draft)}"
+  "{surface(draft)}{margin(draft)}{obstacles(draft)}{distance(draft)}{panels(draft)}{wording(draft)}"
 }
 
 pub fn letters(known: Alphabet) -> Text {
