@@ -94,7 +94,7 @@ pub fn Draft.set_panel(edit self, take panel: Panel) {
   if at < @panels.size { @panels[at] = panel } else { @panels.push(panel) }
 }
 
-fn Draft.find_panel(self, name: Str) -> Int? { @panels.find_where(panel => panel.name == name) }
+fn Draft.find_panel(self, name: Str) -> Size? { @panels.find_where(panel => panel.name == name) }
 
 fn check_order(earlier: Panel, later: Panel) {
   if not later.follows(earlier) {
@@ -106,19 +106,39 @@ fn check_order(earlier: Panel, later: Panel) {
 
 pub fn Draft.add_phrase(edit self, take phrase: Phrase) {
   if @phrases.size >= max_phrases { fail Refusal("The most is {max_phrases} phrases.") }
+  phrase.panel = @phrases.last()?.panel else 0
   @phrases.push(phrase)
 }
 
 pub fn Draft.replace_phrase(edit self, number: Str, take phrase: Phrase) {
-  @phrases[index_of(number, @phrases.size)] = phrase
+  at = index_of(number, @phrases.size)
+  phrase.panel = @phrases[at].panel
+  @phrases[at] = phrase
+}
+
+// Moves a phrase, along with any later one that would otherwise be read before it.
+pub fn Draft.put_phrase(edit self, number: Str, name: Str) {
+  at = index_of(number, @phrases.size)
+  panel = @find_panel(name) else fail Refusal("No panel has that name.")
+  if at > 0 and @phrases[at - 1].panel > panel {
+    fail Refusal("Phrase {at} comes before that one, and is in a later panel. Move it first.")
+  }
+
+  @phrases[at].panel = panel
+  for edit later in @phrases[at + 1..] { later.panel = max(later.panel, panel) }
 }
 
 pub fn Draft.remove_obstacle(edit self, number: Str) {
   _ = @obstacles.remove(index_of(number, @obstacles.size))
 }
 
+// Its phrases go to the panel before it, or else to the one that takes its place.
 pub fn Draft.remove_panel(edit self, number: Str) {
-  _ = @panels.remove(index_of(number, @panels.size))
+  at = index_of(number, @panels.size)
+  _ = @panels.remove(at)
+  for edit phrase in @phrases {
+    if phrase.panel >= at and phrase.panel > 0 { phrase.panel -= 1 }
+  }
 }
 
 pub fn Draft.remove_phrase(edit self, number: Str) {

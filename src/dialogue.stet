@@ -23,7 +23,7 @@ table Topic | question: Str {
   obstacles | "Add one as NAME LEFT TOP WIDTH HEIGHT, such as a shutter, or type done."
   distance  | "From how many meters must it be read? For example: 20"
   wording   | "Add a phrase after its importance (1 is the most), as in 1 God is Able, or type done."
-  panels    | "Add one as NAME LEFT TOP WIDTH HEIGHT, such as a pier, or type done."
+  panels    | "Add one as NAME LEFT TOP WIDTH HEIGHT, move a phrase with put NUMBER NAME, or type done."
 }
 
 const help: Text = """
@@ -135,7 +135,8 @@ fn record(edit draft: Draft, topic: Topic, line: Str, shop: Painter) {
   claim topic is :obstacles or draft.obstacles == old draft.obstacles
   claim topic is :distance or draft.road == old draft.road
   claim topic is :panels or draft.panels == old draft.panels
-  claim topic is :wording or draft.phrases == old draft.phrases
+  claim topic is :wording | :panels or draft.phrases == old draft.phrases
+  claim topic is :wording or harm.says_the_same(draft.phrases, old draft.phrases)
 
   // No answer leaves an obstacle where it can't be, and so the real one unguarded.
   claim if old harm.strands_no_obstacle(draft) { harm.strands_no_obstacle(draft) }
@@ -150,6 +151,7 @@ fn record(edit draft: Draft, topic: Topic, line: Str, shop: Painter) {
     (:margin | :distance, _) => fail Refusal("Give one length, with no space before its unit.")
     (:obstacles, ["remove", number]) => draft.remove_obstacle(number)
     (:obstacles, _) => draft.add_obstacle(obstacle.read(words))
+    (:wording | :panels, ["put", number, name]) => draft.put_phrase(number, name)
     (:wording, ["remove", number]) => draft.remove_phrase(number)
     (:wording, ["replace", number, ..]) =>
       draft.replace_phrase(number, phrase.read(as_typed[2..], shop.alphabet))
@@ -166,7 +168,7 @@ fn show_topic(draft: Draft, topic: Topic) -> Text {
     :obstacles => show.obstacles(draft)
     :distance => show.distance(draft)
     :wording => show.wording(draft)
-    :panels => show.panels(draft)
+    :panels => show.panels(draft) + show.wording(draft)
   }
 }
 

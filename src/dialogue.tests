@@ -319,7 +319,14 @@ fn front() -> Dialogue {
 
   _ = conversation.say(["done", "change panels"])
   _ = conversation.say(["top 0 0 5000 800", "left 0 800 1500 2200", "right 3500 800 1500 2200"])
+  _ = conversation.say(["put 3 left", "put 8 right"])
   conversation
+}
+
+// The first letter of each phrase's panel, as `show` lists them.
+fn Dialogue.placement(edit self) -> Text {
+  listed = @say(["show"]).lines().filter(line => line.starts_with("Phrase "))
+  listed.map(line => copy (line.cut_text("  [panel ").1 else "-")[..1]).join("")
 }
 
 test "a panel that's given again keeps its place, whatever its case" {
@@ -332,6 +339,7 @@ test "a panel that's given again keeps its place, whatever its case" {
     """
   expect conversation.say(["Top 0 0 5m 750"]).starts_with(listed)
   expect conversation.say(["show"]).contains("{listed}Phrase 1,")
+  expect conversation.placement() == "ttlllllrrrrr"
   expect conversation.say(["remove 1"]).starts_with("Panel 1: left,")
   expect asked(conversation.say(["done"])) == "spelling"
 }
@@ -382,6 +390,60 @@ test "there's a limit on panels, at which one can still be changed" {
 
   expect conversation.say(["i 800 0 100 100"]).starts_with("! The most is 8 panels.")
   expect conversation.say(["h 700 0 200 100"]).contains("Panel 8: h, 200 by 100")
+}
+
+test "phrases start in the first panel, and are shown with it" {
+  panels = ["change panels", "top 0 0 2400 600", "low 0 600 2400 600", "done"]
+  var conversation =
+    after(board + if each(true, false) { panels + ["1 Bar"] } else { ["1 Bar"] + panels })
+  expect conversation.say(["2 Open", "put 2 low"]).starts_with("""
+    Phrase 1, importance 1: BAR  [panel top]
+    Phrase 2, importance 2: OPEN  [panel low]
+    ? wording:
+    """)
+  expect conversation.say(["done"]).contains("    BAR  [panel top]\n    OPEN  [panel low]\n")
+}
+
+test "a phrase isn't put out of order, or where there's no such phrase or panel" {
+  var conversation = front()
+  _ = conversation.say([each("change panels", "change wording")])
+  before = conversation.say(["show"])
+  answer = each("put 9 left", "put 13 left", "put 0 top", "put 3 roof", "put 3", "put left 3")
+  expect conversation.say([answer]).starts_with("! ")
+  expect conversation.say(["show"]) == before
+}
+
+expect after(board + ["1 Bar"]).reply_to("put 1 top", samples.shop()).starts_with("! No panel")
+
+test "a phrase takes later ones along only to keep them in order, and then stays put" {
+  var conversation = front()
+  for (answer, placement) in [
+    ("put 8 LEFT", "ttllllllrrrr"),
+    ("put 7 right", "ttllllrrrrrr"),
+    ("change wording", "ttllllrrrrrr"),
+    ("3 Fish", "ttllllrrrrrrr"),
+    ("replace 3 3 Omo Tuo", "ttllllrrrrrrr"),
+    ("remove 3", "ttlllrrrrrrr"),
+    ("put 2 left", "tllllrrrrrrr"),
+    ("put 1 right", "rrrrrrrrrrrr"),
+    ("put 1 top", "trrrrrrrrrrr"),
+  ] {
+    expect not conversation.say([answer]).starts_with("! ")
+    expect conversation.placement() == placement
+  }
+}
+
+test "a removed panel's phrases go to the one before it, or else to the one after" {
+  var conversation = front()
+  (answers, placement) = each(
+    ("remove 1", "lllllllrrrrr"),
+    ("remove 2", "tttttttrrrrr"),
+    ("remove 3", "ttllllllllll"),
+    ("remove 3;remove 1", "llllllllllll"),
+    ("remove 3;remove 1;remove 1", "------------"),
+  )
+  _ = conversation.say(answers.split(';').list())
+  expect conversation.placement() == placement
 }
 
 // ## Any customer

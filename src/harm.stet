@@ -141,6 +141,13 @@ pub spec fn strands_no_obstacle(draft: Draft) -> Bool {
   }
 }
 
+// The phrases are the same but for their panels.
+pub spec fn says_the_same(phrases: [Phrase], before: [Phrase]) -> Bool {
+  phrases.size == before.size and every i, phrase in phrases {
+    phrase.rank == before[i].rank and phrase.letters == before[i].letters
+  }
+}
+
 pub spec fn paints_only_clear_places(block: Block, brief: Brief) -> Bool {
   every line in block.lines {
     every mark in line.marks {

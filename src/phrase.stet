@@ -8,7 +8,9 @@ pub const max_letters = 200
 // 1 is the most important.
 pub type Rank = Int where 1 <= it <= 9
 
-pub data Phrase { rank: Rank, letters: List<Letter> } where 1 <= letters.size <= max_letters
+// `panel` is an index into the order's panels. It's 0 while there are none.
+pub data Phrase { rank: Rank, letters: List<Letter>, panel: Size = 0 }
+  where 1 <= letters.size <= max_letters
 
 // The letters from `start` up to `end`, which can't be broken across lines.
 pub data Piece { start: Size, end: Size }

@@ -5,6 +5,8 @@ import ./estimate { Rates }
 import ./layout { Layout }
 import ./length { Mm }
 import ./painter { Painter }
+import ./panel { Panel }
+import ./phrase { Phrase }
 import ./sketch
 
 pub fn surface(draft: Draft) -> Text {
@@ -35,10 +37,18 @@ pub fn panels(draft: Draft) -> Text {
 pub fn wording(draft: Draft) -> Text {
   var out = ""
   for i, phrase in draft.phrases {
-    out.add("Phrase {i + 1}, importance {phrase.rank}: {phrase.text()}\n")
+    out.add(
+      "Phrase {i + 1}, importance {phrase.rank}: {phrase.text()}{tag(phrase, draft.panels)}\n"
+    )
   }
 
   out
+}
+
+// Names a phrase's panel. No wording has two spaces together, so this can't be taken for part of
+// it.
+fn tag(phrase: Phrase, all: [Panel]) -> Text {
+  if all.is_empty() { "" } else { "  [panel {all[phrase.panel].name}]" }
 }
 
 pub fn answers(draft: Draft) -> Text {
@@ -52,7 +62,7 @@ pub fn letters(known: Alphabet) -> Text {
 // The wording as it will be painted, and the numbers that were recognized in it.
 pub fn spelling(draft: Draft) -> Text {
   var out = "Please read this slowly. It's exactly what will be painted.\n"
-  for phrase in draft.phrases { out.add("    {phrase.text()}\n") }
+  for phrase in draft.phrases { out.add("    {phrase.text()}{tag(phrase, draft.panels)}\n") }
   for phrase in draft.phrases {
     for piece in phrase.pieces() {
       text = alphabet.text_of(phrase.letters[piece.start..piece.end])
