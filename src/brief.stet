@@ -1,4 +1,5 @@
 // What the customer asks for.
+import ./geometry { Rect }
 import ./length { Mm }
 import ./obstacle { Obstacle }
 import ./outline { Outline }
@@ -17,7 +18,17 @@ pub data Brief {
   margin: Mm,
   obstacles: List<Obstacle>,
   min_height: Mm,
+  panels: List<Panel>,
   phrases: List<Phrase>,
+}
+
+// The rectangle that's lettered with a panel's phrases. With no panels, it's the whole surface.
+pub fn Brief.area(self, panel: Size) -> Rect {
+  if @panels.is_empty() {
+    Rect { left: 0, top: 0, right: @outline.width, bottom: @outline.height }
+  } else {
+    @panels[panel].rect()
+  }
 }
 
 // The answers so far.
@@ -39,6 +50,7 @@ pub fn Draft.brief(self) -> Brief? {
       and @margin == made.margin
       and @obstacles == made.obstacles
       and @road?.min_height == made.min_height
+      and @panels == made.panels
       and @phrases == made.phrases
   }
 
@@ -47,6 +59,7 @@ pub fn Draft.brief(self) -> Brief? {
     margin: try @margin,
     obstacles: @obstacles,
     min_height: try @road?.min_height,
+    panels: @panels,
     phrases: @phrases,
   }
 }

@@ -1,5 +1,6 @@
 import ./geometry { Rect }
-import ./layout { Layout }
+import ./layout { Block, Layout }
+import ./length { Mm }
 import ./samples
 
 // Gives the answers in turn, and returns the reply to the last one.
@@ -444,6 +445,112 @@ test "a removed panel's phrases go to the one before it, or else to the one afte
   )
   _ = conversation.say(answers.split(';').list())
   expect conversation.placement() == placement
+}
+
+// Ends the list that's open and confirms the spelling. Returns the layouts, and expects some.
+fn Dialogue.lay_out(edit self) -> List<Layout> {
+  expect @say(["done", "yes"]).starts_with("Layout 1\n")
+  :choosing(layouts) = copy @order.stage else panic("none is offered")
+  layouts
+}
+
+// The smallest rectangle around all of these phrases' letters.
+fn around(blocks: [Block]) -> Rect {
+  var box = blocks[0].lines[0].marks[0].rect
+  for mark in blocks.flat_map(block => block.lines.flat_map(line => line.marks)) {
+    (box.left, box.right) = (min(box.left, mark.rect.left), max(box.right, mark.rect.right))
+    (box.top, box.bottom) = (min(box.top, mark.rect.top), max(box.bottom, mark.rect.bottom))
+  }
+
+  box
+}
+
+test "a shop front is lettered on its board, and down the middle of both piers" {
+  var conversation = front()
+  for found in conversation.lay_out() {
+    blocks = found.blocks
+    expect Rect { left: 80, top: 80, right: 4_920, bottom: 720 }.contains(around(blocks[..2]))
+    expect Rect { left: 80, top: 880, right: 1_420, bottom: 2_920 }.contains(around(blocks[2..7]))
+    expect Rect { left: 3_580, top: 880, right: 4_920, bottom: 2_920 }.contains(around(blocks[7..]))
+    expect blocks[2].height >= 200 and blocks[2..].all(dish => dish.height == blocks[2].height)
+    for i, block in blocks {
+      middle = if i < 2 { 2_500 } else if i < 7 { 750 } else { 4_250 }
+      expect block.lines.all(line => (line.left() + line.right() + 1) / 2 == middle)
+    }
+  }
+}
+
+test "with its last panel removed, the front is one surface again" {
+  var conversation = front()
+  expect conversation.say(["done", "yes", "1"]).contains("GHS")
+  shown = conversation.say(["change panels", "show"])
+  expect not shown.contains("Chalk marks") and not shown.contains("GHS")
+  expect asked(conversation.say(["remove 3", "remove 1", "remove 1", "done"])) == "spelling"
+  expect conversation.say(["yes"]).starts_with(
+    "! The wording doesn't fit in 200 mm letters. It fits in 190 mm letters, which read from 47 m.\n"
+  )
+}
+
+test "after a panel is changed or a phrase is moved, both are confirmed again" {
+  var conversation = front()
+  _ = conversation.say(["done", "yes", "1"])
+  change =
+    each("change panels;top 0 0 5000 750", "change panels;put 8 left", "change wording;put 7 right")
+  expect asked(conversation.say(change.split(';').list() + ["done"])) == "spelling"
+  expect conversation.say(["1"]).starts_with("! ")
+  expect asked(conversation.say(["yes"])) == "layout"
+}
+
+// The heights of two phrases in each layout, with the first in a small panel and the second in a
+// big one.
+fn heights_side_by_side(first: Str, second: Str) -> List<(Mm, Mm)> {
+  var conversation = after(["rectangle 3m 1m", "50", "done", "10", first, second, "done"])
+  _ = conversation.say(["change panels", "small 0 0 1000 400", "big 1000 0 2000 1000", "put 2 big"])
+  conversation.lay_out().map(found => (found.blocks[0].height, found.blocks[1].height))
+}
+
+test "heights are judged across the sign, but a cramped panel holds down no greater phrase" {
+  expect heights_side_by_side("1 Open", "2 Bar")
+    .all(((open, bar)) => 290 <= open <= 300 and bar <= open)
+  expect heights_side_by_side("1 Open", "1 Bar")
+    .all(((open, bar)) => 290 <= open <= 300 and bar == open)
+  expect heights_side_by_side("2 Open", "1 Bar").all(((open, bar)) => open <= 300 and bar > 800)
+}
+
+// An oval in two halves, at the panels question, with both of its phrases in the west.
+fn halved_oval() -> Dialogue {
+  after([
+    "oval 3000 1500",
+    "30",
+    "done",
+    "10",
+    "1 Chop",
+    "1 Bar",
+    "done",
+    "change panels",
+    "west 0 0 1500 1500",
+    "east 1500 0 1500 1500",
+  ])
+}
+
+test "a panel that passes a curved edge is lettered only inside the curve" {
+  var conversation = halved_oval()
+  _ = conversation.say(["put 2 east"])
+  for found in conversation.lay_out() {
+    (chop, bar) = (around(found.blocks[..1]), around(found.blocks[1..]))
+    expect chop.right <= 1_470 and bar.left >= 1_530
+    for box in [chop.grown(30), bar.grown(30)] {
+      for x in [box.left, box.right] {
+        expect [box.top, box.bottom].all(y => samples.is_on(:oval, 3_000, 1_500, x, y))
+      }
+    }
+  }
+}
+
+test "an empty panel stays bare, even if it has no room for a letter" {
+  var conversation = halved_oval()
+  _ = conversation.say([each("east 1500 0 1500 1500", "east 1500 0 20 20")])
+  expect conversation.lay_out().all(found => around(found.blocks).right <= 1_470)
 }
 
 // ## Any customer

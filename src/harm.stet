@@ -37,14 +37,40 @@ pub spec fn reads_rightward(block: Block) -> Bool {
   }
 }
 
-// Each line is wholly below all that come before it, in its own phrase or an earlier one.
-pub spec fn reads_downward(blocks: [Block]) -> Bool {
-  every i, block in blocks {
+// Someone who reads the panels as they're listed, each from top to bottom, meets the lines in the
+// order of the wording. With no panels, each line is below all that come before it.
+pub spec fn reads_in_order(blocks: [Block], brief: Brief) -> Bool {
+  blocks.size == brief.phrases.size and every i, block in blocks {
+    panel = brief.phrases[i].panel
     every n, line in block.lines {
       (every k in 0..n { is_above(block.lines[k], line) }) and every j in 0..i {
-        every earlier in blocks[j].lines { is_above(earlier, line) }
+        every earlier in blocks[j].lines {
+          if brief.panels.is_empty() or brief.phrases[j].panel == panel {
+            is_above(earlier, line)
+          } else {
+            brief.phrases[j].panel < panel
+              and (is_above(earlier, line) or is_left_of(earlier, line))
+          }
+        }
       }
     }
+  }
+}
+
+// Each of a panel's lines is wholly below all that come before it there, in any phrase.
+pub spec fn reads_downward(blocks: [Block], phrases: [Phrase], panel: Int) -> Bool {
+  blocks.size == phrases.size and every i, block in blocks {
+    phrases[i].panel != panel or every n, line in block.lines {
+      (every k in 0..n { is_above(block.lines[k], line) }) and every j in 0..i {
+        phrases[j].panel != panel or every earlier in blocks[j].lines { is_above(earlier, line) }
+      }
+    }
+  }
+}
+
+pub spec fn is_left_of(first: Line, second: Line) -> Bool {
+  every a in first.marks {
+    every b in second.marks { a.rect.right <= b.rect.left }
   }
 }
 
@@ -161,6 +187,20 @@ pub spec fn paints_only_clear_places(block: Block, brief: Brief) -> Bool {
 pub spec fn paints_only_the_surface(block: Block, brief: Brief) -> Bool {
   every line in block.lines {
     every mark in line.marks { stays_on(mark.rect, brief.margin, brief.outline) }
+  }
+}
+
+// If there are panels, every letter is in its phrase's own, and keeps the margin from its edges.
+pub spec fn paints_only_its_panel(block: Block, phrase: Phrase, brief: Brief) -> Bool {
+  if brief.panels.is_empty() { return true }
+  panel = brief.panels.get(phrase.panel) else return false
+  every line in block.lines {
+    every mark in line.marks {
+      mark.rect.left - panel.left >= brief.margin
+        and mark.rect.top - panel.top >= brief.margin
+        and panel.left + panel.width - mark.rect.right >= brief.margin
+        and panel.top + panel.height - mark.rect.bottom >= brief.margin
+    }
   }
 }
 
@@ -288,6 +328,15 @@ pub spec fn upstages_nothing(blocks: [Block], phrases: [Phrase]) -> Bool {
   blocks.size == phrases.size and every i, taller in blocks {
     every j, shorter in blocks {
       if taller.height > shorter.height { phrases[i].rank <= phrases[j].rank }
+    }
+  }
+}
+
+// Phrases of equal importance have one height.
+pub spec fn favors_no_equal(blocks: [Block], phrases: [Phrase]) -> Bool {
+  blocks.size == phrases.size and every i, one in blocks {
+    every j, other in blocks {
+      if phrases[i].rank == phrases[j].rank { one.height == other.height }
     }
   }
 }

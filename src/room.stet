@@ -15,22 +15,22 @@ pub type Room {
   widest: List<List<i32>>,  // by a run's first row, and then by its number of rows less one
 }
 
-// Returns none if the margins take up the whole height.
-pub fn of(brief: Brief) -> Room? {
-  height = brief.outline.height - 2 * brief.margin
+// The room within one rectangle of the surface. Returns none if the margins take up its height.
+pub fn of(brief: Brief, area: Rect) -> Room? {
+  inner = area.grown(-brief.margin)
+  height = inner.bottom - inner.top
   if height <= 0 { return none }
 
   count = min(height, max_rows)
+  across = [Span { left: inner.left, right: inner.right }]
   rows = List.filled_by(count, row => {
-    free_spans(
-      brief,
-      brief.margin + height * row / count,
-      brief.margin + height * (row + 1) / count,
-    )
+    top = inner.top + height * row / count
+    bottom = inner.top + height * (row + 1) / count
+    common(free_spans(brief, top, bottom), across)
   })
 
   widest = List.filled_by(count, row => widest_from(rows[row..]))
-  Room { top: brief.margin, height, rows, widest }
+  Room { top: inner.top, height, rows, widest }
 }
 
 pub fn Span.width(self) -> Int { @right - @left }

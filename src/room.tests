@@ -1,21 +1,31 @@
 import ./length { Mm }
 import ./samples
 
+fn whole(brief: Brief) -> Room? { of(brief, brief.area(0)) }
+
 // These surfaces are short enough that a row is one millimeter.
 fn spans_in(surface: Str, margin: Mm, obstacles: [Str], top: Int, bottom: Int) -> List<(Int, Int)> {
-  space = of(samples.brief_of(surface, margin, obstacles, [])) else panic("there's no room")
+  space = whole(samples.brief_of(surface, margin, obstacles, [])) else panic("there's no room")
   space.spans(top - margin, bottom - top).map(span => (span.left, span.right))
 }
 
 expect spans_in("rectangle 900 300", 20, [], 20, 280) == [(20, 880)]
 expect spans_in("rectangle 900 300", 0, [], 0, 300) == [(0, 900)]
 expect spans_in("gable 400 300 200", 10, [], 110, 200) == [(110, 290)]
-expect of(samples.brief_of("rectangle 900 300", 150, [], [])) is none
+expect whole(samples.brief_of("rectangle 900 300", 150, [], [])) is none
 
 test "an obstacle and its margin split only the rows beside it" {
   door = ["door 300 100 200 200"]
   expect spans_in("rectangle 900 300", 20, door, 20, 80) == [(20, 880)]
   expect spans_in("rectangle 900 300", 20, door, 20, 81) == [(20, 280), (520, 880)]
+}
+
+test "a panel's room is a margin inside its own edges, and clear of any obstacle that it covers" {
+  brief = samples.brief_of("rectangle 900 300", 20, ["door 300 100 200 200"], [])
+  space = of(brief, Rect { left: 100, top: 30, right: 600, bottom: 250 }) else panic("no room")
+  expect space.top_of(0) == 50 and space.top_of(space.row_count()) == 230
+  expect space.spans(0, 30) == [Span { left: 120, right: 580 }]
+  expect space.spans(0, 31) == [Span { left: 120, right: 280 }, Span { left: 520, right: 580 }]
 }
 
 test "a notch isn't room" {
@@ -29,13 +39,15 @@ test "a run of rows covers what it was asked to, wherever it starts" (
   mm: u16,
   row: u8,
 ) {
-  space = of(samples.brief_of("rectangle 100 {max(height, 50)}", 7, [], [])) else panic("no room")
+  space =
+    whole(samples.brief_of("rectangle 100 {max(height, 50)}", 7, [], [])) else panic("no room")
   expect space.top_of(row + space.rows_for(mm)) - space.top_of(row) >= mm
   expect space.top_of(space.row_count()) == max(height, 50) - 7
 }
 
 test "the table of widths agrees with the spans" {
-  space = of(samples.brief_of("oval 300 80", 5, ["lamp 100 30 20 10mm"], [])) else panic("no room")
+  space =
+    whole(samples.brief_of("oval 300 80", 5, ["lamp 100 30 20 10mm"], [])) else panic("no room")
   for row in 0..space.row_count() {
     for count in 1..=space.row_count() - row {
       width = space.spans(row, count).map(span => span.width()).max() else 0

@@ -6,6 +6,7 @@ import ./geometry { Rect }
 import ./harm
 import ./layout { Block, Layout, Line, Mark }
 import ./length { Mm }
+import ./panel { Panel }
 import ./phrase { Phrase }
 
 pub fn hold(brief: Brief, layout: Layout) -> Bool {
@@ -19,14 +20,16 @@ pub fn hold(brief: Brief, layout: Layout) -> Bool {
         and harm.breaks_no_lone_number(block, brief.phrases[i])
         and harm.paints_only_clear_places(block, brief)
         and harm.paints_only_the_surface(block, brief)
+        and harm.paints_only_its_panel(block, brief.phrases[i], brief)
         and harm.distorts_no_letter(block)
         and harm.is_readable(block, brief)
     }
   }
 
-  claim if result { harm.reads_downward(layout.blocks) }
+  claim if result { harm.reads_in_order(layout.blocks, brief) }
   claim if result { harm.upstages_nothing(layout.blocks, brief.phrases) }
   claim if result { harm.upstages_no_letter(layout.blocks, brief.phrases) }
+  claim if result { harm.favors_no_equal(layout.blocks, brief.phrases) }
 
   layout.blocks.size == brief.phrases.size
     and every i, block in layout.blocks {
@@ -34,9 +37,13 @@ pub fn hold(brief: Brief, layout: Layout) -> Bool {
         and keeps_numbers_whole(block, brief.phrases[i])
         and block.height >= brief.min_height
         and fits(block, brief)
+        and keeps_to_panel(block, brief.phrases[i], brief)
     }
     and respects_ranks(layout.blocks, brief.phrases)
-    and runs_downward(layout.blocks)
+    and takes_panels_in_order(brief.phrases, brief.panels)
+    and every panel in 0..max(brief.panels.size, 1) {
+      runs_downward(layout.blocks, brief.phrases, panel)
+    }
 }
 
 // The lines hold all of the phrase's letters in order, and only a space is left out between two.
@@ -134,27 +141,50 @@ fn is_clear(rect: Rect, brief: Brief) -> Bool {
     and not brief.obstacles.any(obstacle => obstacle.rect().overlaps(with_margin))
 }
 
+fn keeps_to_panel(block: Block, phrase: Phrase, brief: Brief) -> Bool {
+  claim if result { harm.paints_only_its_panel(block, phrase, brief) }
+
+  if brief.panels.is_empty() { return phrase.panel == 0 }
+  panel = brief.panels.get(phrase.panel) else return false
+  block.lines.all(
+    line => line.marks.all(mark => panel.rect().contains(mark.rect.grown(brief.margin)))
+  )
+}
+
 fn respects_ranks(blocks: [Block], phrases: [Phrase]) -> Bool {
   require blocks.size == phrases.size
   claim if result { harm.upstages_nothing(blocks, phrases) }
+  claim if result { harm.favors_no_equal(blocks, phrases) }
 
   every i in 0..blocks.size {
     every j in 0..blocks.size {
-      phrases[i].rank <= phrases[j].rank or blocks[i].height <= blocks[j].height
+      phrases[i].rank < phrases[j].rank or blocks[i].height <= blocks[j].height
     }
   }
 }
 
-// Each line is wholly below those before it.
-fn runs_downward(blocks: [Block]) -> Bool {
-  claim if result { harm.reads_downward(blocks) }
+// The panels are listed as they're read, and the phrases never go back to an earlier one.
+fn takes_panels_in_order(phrases: [Phrase], panels: [Panel]) -> Bool {
+  (every i, later in panels {
+    every j in 0..i { later.follows(panels[j]) }
+  })
+    and every i, later in phrases {
+      every j in 0..i { phrases[j].panel <= later.panel }
+    }
+}
+
+// Each of a panel's lines is wholly below those before it.
+fn runs_downward(blocks: [Block], phrases: [Phrase], panel: Int) -> Bool {
+  require blocks.size == phrases.size
+  claim if result { harm.reads_downward(blocks, phrases, panel) }
 
   var reached = 0  // the lowest that any letter has come so far
   for i, block in blocks {
     invariant every j in 0..i {
-      every line in blocks[j].lines { ends_by(line, reached) }
+      phrases[j].panel != panel or every line in blocks[j].lines { ends_by(line, reached) }
     }
 
+    if phrases[i].panel != panel { continue }
     spec start = reached
     for line in block.lines {
       invariant reached >= start

@@ -101,3 +101,43 @@ test "no letter is lost, changed, moved or squeezed" {
 
   expect not hold(sample(), spoiled)
 }
+
+// ## Panels
+
+const piers: [Str] = ["west 100 100 900 800", "east 1000 100 900 800"]
+
+// Whether two Is may stand at these lefts and baselines. One that's 100 mm high is 17 wide.
+fn allows(panels: [Str], chosen: [Size], places: [(Int, Int)], heights: [Mm] = [100, 100]) -> Bool {
+  plain = samples.brief_of("rectangle 2000 1000", 50, [], ["1 I", "1 I"])
+  brief = samples.in_panels(plain, panels, chosen)
+  blocks = List.filled_by(2, i => {
+    (left, baseline) = places[i]
+    Block { height: heights[i], lines: [line(brief.phrases[i], 0, 1, heights[i], left, baseline)] }
+  })
+
+  hold(brief, Layout { blocks })
+}
+
+test "a letter may reach its own panel's margin, but not cross it" {
+  (good, bad) = each(
+    ((150, 500), (149, 500)),
+    ((933, 500), (934, 500)),
+    ((500, 250), (500, 249)),
+    ((500, 850), (500, 851)),
+    ((500, 500), (1_500, 250)),
+  )
+  expect allows(piers, [0, 1], [good, (1_500, 500)])
+  expect not allows(piers, [0, 1], [bad, (1_500, 500)])
+}
+
+test "lines run downward within a panel, and the panels are taken in order" {
+  expect allows(piers, [0, 1], [(500, 800), (1_500, 300)])
+  expect allows(piers, [1, 1], [(1_200, 300), (1_500, 400)])
+  expect not allows(piers, [1, 1], [(1_200, 300), (1_500, 399)])
+  expect not allows(piers, [1, 0], [(1_500, 300), (500, 800)])
+  expect not allows([piers[1], piers[0]], [0, 1], [(1_500, 300), (500, 800)])
+  expect not allows(piers, [0, 2], [(500, 300), (1_500, 800)])
+  expect not allows([], [0, 1], [(500, 800), (1_500, 300)])
+}
+
+expect not allows(piers, [0, 1], [(500, 500), (1_500, 500)], heights: [100, 99])

@@ -5,6 +5,7 @@ import ./length { Mm }
 import ./obstacle
 import ./outline
 import ./painter { Painter }
+import ./panel
 import ./phrase
 
 pub const painter_file: [u8] = embed "../painter.json"
@@ -19,8 +20,16 @@ pub fn brief_of(surface: Str, margin: Mm, obstacles: [Str], phrases: [Str]) -> B
     margin,
     obstacles: obstacles.map(answer => obstacle.read(answer.words().list())),
     min_height: 40,
+    panels: [],
     phrases: phrases.map(answer => phrase.read(answer.words().list(), known)),
   }
+}
+
+// `chosen` has the index of each phrase's panel.
+pub fn in_panels(take brief: Brief, panels: [Str], chosen: [Size]) -> Brief {
+  brief.panels = panels.map(answer => panel.read(answer.words().list()))
+  for i, at in chosen { brief.phrases[i].panel = at }
+  brief
 }
 
 pub type Shape = rectangle | oval | arch | gable | notched

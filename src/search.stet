@@ -1,12 +1,12 @@
-// Tries letter heights. Phrases of one rank share a height, and each later rank is a step smaller,
-// but never too small to read from the road.
+// Tries letter heights. Phrases of one rank share a height, whichever panels they're in, and each
+// later rank is a step smaller, but never too small to read from the road.
 import ./alphabet { Extent }
 import ./brief { Brief }
-import ./layout { Layout }
+import ./layout { Block, Layout }
 import ./length { Mm }
 import ./phrase { Piece }
 import ./room { Room }
-import ./stack { Part }
+import ./stack { Part, Strip }
 
 // `step` is a rank's height, as a percentage of the rank before it.
 table Style | step: Int | breaks_phrases: Bool {
@@ -15,13 +15,16 @@ table Style | step: Int | breaks_phrases: Bool {
   unbroken  | 60        | false
 }
 
+// The phrases from `start` up to `end`, which share a panel or a surface that has none.
+data Section { panel: Size, start: Size, end: Size, space: Room? }
+
 // Returns a layout in each style that fits, without repeats. It's empty if the wording doesn't fit
 // even with every phrase at the least readable height.
 pub fn propose(brief: Brief, line_gap: Extent) -> List<Layout> {
-  space = room.of(brief) else return []
+  sections = sections_of(brief)
   var layouts = List<Layout>()
   for style in Style.all {
-    if in_style(brief, space, line_gap, style) is some(found) { layouts.push_unique(found) }
+    if in_style(brief, sections, line_gap, style) is some(found) { layouts.push_unique(found) }
   }
 
   layouts
@@ -29,32 +32,67 @@ pub fn propose(brief: Brief, line_gap: Extent) -> List<Layout> {
 
 // The greatest height, from `least` up, at which all of the wording fits.
 pub fn tallest_even_height(brief: Brief, line_gap: Extent, least: Mm) -> Mm? {
-  space = try room.of(brief)
+  sections = sections_of(brief)
   parts = parts_of(brief, :balanced)
   largest(least, brief.outline.height, height => {
-    stack.pack(space, parts, List.filled(parts.size, height), line_gap) is not none
+    all_fit(sections, parts, List.filled(parts.size, height), line_gap)
   })
 }
 
-fn in_style(brief: Brief, space: Room, line_gap: Extent, style: Style) -> Layout? {
+fn in_style(brief: Brief, sections: [Section], line_gap: Extent, style: Style) -> Layout? {
   parts = parts_of(brief, style)
   ranks = Set.of(brief.phrases.map(phrase => phrase.rank)).keys().sorted()
   levels = brief.phrases.map(phrase => ranks.count(rank => rank < phrase.rank))
 
   // All of the levels grow together at first. Then the last is left behind, and so on, so that a
-  // long telephone number doesn't hold down the name above it.
+  // long telephone number or a cramped panel doesn't hold down the name.
   var heights = List.filled(parts.size, brief.min_height), top = brief.min_height
   for growing in reverse 1..=ranks.size {
     before = copy heights
     top = try largest(top, brief.outline.height, tried => {
-      stack.pack(space, parts, grown(before, levels, growing, tried, style), line_gap) is not none
+      all_fit(sections, parts, grown(before, levels, growing, tried, style), line_gap)
     })
 
     heights = grown(before, levels, growing, top, style)
   }
 
-  strips = stack.pack(space, parts, heights, line_gap) else panic("these heights were tried")
-  stack.place(space, parts, heights, strips, brief.outline.width / 2)
+  Layout { blocks: sections.flat_map(section => section.place(brief, parts, heights, line_gap)) }
+}
+
+// An empty panel has no section, so it can't be too small.
+fn sections_of(brief: Brief) -> List<Section> {
+  var sections = List<Section>()
+  for run in brief.phrases.chunks_by(phrase => phrase.panel) {
+    panel = run[0].panel
+    start: Size = sections.last()?.end else 0
+    space = room.of(brief, brief.area(panel))
+    sections.push(Section { panel, start, end: start + run.size, space })
+  }
+
+  sections
+}
+
+fn all_fit(sections: [Section], parts: [Part], heights: [Mm], line_gap: Extent) -> Bool {
+  sections.all(section => section.pack(parts, heights, line_gap) is not none)
+}
+
+// `parts` and `heights` are those of the whole sign, here and in `place`.
+fn Section.pack(self, parts: [Part], heights: [Mm], line_gap: Extent) -> List<Strip>? {
+  stack.pack(try @space, parts[@start..@end], heights[@start..@end], line_gap)
+}
+
+fn Section.place(
+  self,
+  brief: Brief,
+  parts: [Part],
+  heights: [Mm],
+  line_gap: Extent,
+) -> List<Block> {
+  strips = @pack(parts, heights, line_gap) else panic("these heights were tried")
+  space = @space else panic("lines were packed into it")
+  area = brief.area(@panel)
+  middle = (area.left + area.right) / 2
+  stack.place(space, parts[@start..@end], heights[@start..@end], strips, middle).blocks
 }
 
 fn parts_of(brief: Brief, style: Style) -> List<Part> {

@@ -45,8 +45,7 @@ pub fn wording(draft: Draft) -> Text {
   out
 }
 
-// Names a phrase's panel. No wording has two spaces together, so this can't be taken for part of
-// it.
+// Names a phrase's panel after two spaces, which no wording has.
 fn tag(phrase: Phrase, all: [Panel]) -> Text {
   if all.is_empty() { "" } else { "  [panel {all[phrase.panel].name}]" }
 }

@@ -1,5 +1,5 @@
 // Breaks the phrases into lines at heights that are already chosen, and stacks the lines from the
-// top of the surface to the bottom.
+// top of their room to the bottom.
 import ./alphabet { at_height, Extent }
 import ./layout { Block, Layout, Line }
 import ./length { Mm }
