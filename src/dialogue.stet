@@ -64,6 +64,8 @@ fn Dialogue.question(self) -> Text {
   if @topics.first() is some(topic) { return "? {topic.name}: {topic.question}\n" }
   match @order.stage {
     :drafting => "{show.spelling(@order.draft)}? spelling: Is every letter right? Type yes or no.\n"
+    :choosing([]) if not @order.draft.panels.is_empty() =>
+      "? next: Type change wording, change panels, change distance or change margin to try again.\n"
     :choosing([]) => "? next: Type change wording, change distance or change margin to try again.\n"
     :choosing(_) => "? layout: Type a layout's number to confirm it, or change and a topic.\n"
     :confirmed(_) => "? next: Type new for another sign, change and a topic, or quit.\n"
@@ -203,8 +205,9 @@ fn Dialogue.confirm_spelling(edit self, shop: Painter) -> Text {
 
   least = shop.least_height
   tallest = cores.compute(() => search.tallest_even_height(brief, line_gap, least)) else fail busy()
+  overfull = cores.compute(() => search.overfull_panels(brief, line_gap)) else fail busy()
   @order.confirm_spelling([])
-  show.no_fit(brief.min_height, tallest, shop)
+  show.no_fit(brief.min_height, tallest, overfull, shop)
 }
 
 fn busy() -> Refusal {

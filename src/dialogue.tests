@@ -480,6 +480,26 @@ test "a shop front is lettered on its board, and down the middle of both piers" 
   }
 }
 
+// The number is 1488 mm wide in 200 mm letters, and the pier has 1340.
+test "when the wording doesn't fit, the panel that's too full is named" {
+  var conversation = front()
+  expect conversation.say(["put 2 left", "done", "yes"]).lines() == [
+    "! The wording doesn't fit in 200 mm letters. It fits in 178 mm letters, which read from 44 m. Panel left has too little room.",
+    "? next: Type change wording, change panels, change distance or change margin to try again.",
+  ]
+  expect asked(conversation.say(["change distance", "44", "yes"])) == "layout"
+}
+
+test "each panel that's too full is named, even if the margin leaves it no room at all" {
+  var conversation = front()
+  _ = conversation.say([
+    "top 0 0 5000 500",
+    each("right 3500 800 1500 160", "right 3500 800 100 2200"),
+  ])
+  expect conversation.say(["done", "yes"]).lines()[0]
+    == "! The wording doesn't fit, even in the painter's smallest letters. Panel top has too little room. Panel right has too little room."
+}
+
 test "with its last panel removed, the front is one surface again" {
   var conversation = front()
   expect conversation.say(["done", "yes", "1"]).contains("GHS")

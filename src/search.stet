@@ -39,6 +39,21 @@ pub fn tallest_even_height(brief: Brief, line_gap: Extent, least: Mm) -> Mm? {
   })
 }
 
+// The names of the panels whose phrases don't fit at the least readable height.
+pub fn overfull_panels(brief: Brief, line_gap: Extent) -> List<Text> {
+  if brief.panels.is_empty() { return [] }
+  parts = parts_of(brief, :balanced)
+  heights = List.filled(parts.size, brief.min_height)
+  var names = List<Text>()
+  for section in sections_of(brief) {
+    if section.pack(parts, heights, line_gap) is none {
+      names.push(brief.panels[section.panel].name)
+    }
+  }
+
+  names
+}
+
 fn in_style(brief: Brief, sections: [Section], line_gap: Extent, style: Style) -> Layout? {
   parts = parts_of(brief, style)
   ranks = Set.of(brief.phrases.map(phrase => phrase.rank)).keys().sorted()

@@ -86,11 +86,12 @@ pub fn offer(brief: Brief, layouts: [Layout], shop: Painter) -> Text {
 }
 
 // `tallest` is the height at which the wording does fit, if there's one.
-pub fn no_fit(min_height: Mm, tallest: Mm?, shop: Painter) -> Text {
-  height =
-    tallest else return "! The wording doesn't fit, even in the painter's smallest letters.\n"
+pub fn no_fit(min_height: Mm, tallest: Mm?, overfull: [Text], shop: Painter) -> Text {
+  blame = overfull.map(name => " Panel {name} has too little room.").join("")
+  height = tallest
+    else return "! The wording doesn't fit, even in the painter's smallest letters.{blame}\n"
   reach = shop.reach_in_meters(height)
-  "! The wording doesn't fit in {min_height} mm letters. It fits in {height} mm letters, which read from {reach} m.\n"
+  "! The wording doesn't fit in {min_height} mm letters. It fits in {height} mm letters, which read from {reach} m.{blame}\n"
 }
 
 pub fn price(confirmed: Layout, rates: Rates) -> Text {
