@@ -1,10 +1,16 @@
 // The measurements that the painter takes to the surface.
 import unicode
+import ./brief { Brief }
 import ./layout { Layout, Line }
 
-pub fn sheet(confirmed: Layout) -> Text {
+pub fn sheet(brief: Brief, confirmed: Layout) -> Text {
   var out = "Chalk marks, in mm from the left and from the top of the surface\n", number = 0
-  for block in confirmed.blocks {
+  for i, block in confirmed.blocks {
+    panel = brief.phrases[i].panel
+    if not brief.panels.is_empty() and (i == 0 or brief.phrases[i - 1].panel != panel) {
+      out.add("Panel: {brief.panels[panel].name}\n")
+    }
+
     for line in block.lines {
       number += 1
       out.add("Line {number}: {line.text()}\n")

@@ -2,9 +2,10 @@ import ./layout { Block }
 import ./samples
 
 test "each letter gets its own measurements, and a space gets none" {
-  letters = samples.shop().alphabet.spell(["WÃ", "Q"])
+  brief = samples.brief_of("rectangle 900 600", 50, [], ["1 WÃ Q"])
+  letters = brief.phrases[0].letters
   line = Line { start: 0, baseline: 300, marks: layout.set_letters(letters, 100, 50, 300) }
-  expect sheet(Layout { blocks: [Block { height: 100, lines: [line] }] }) == """
+  expect sheet(brief, Layout { blocks: [Block { height: 100, lines: [line] }] }) == """
     Chalk marks, in mm from the left and from the top of the surface
     Line 1: WÃ Q
       Rule lines at 200 and 300, for letters 100 high.

@@ -217,12 +217,12 @@ fn busy() -> Refusal {
 // What the customer's confirmations have earned so far.
 fn Dialogue.outcome(self, shop: Painter) -> Text {
   claim before show.offer(_, layouts, _) { @order.stage is :choosing(held) and held == layouts }
-  claim before chalk.sheet(layout) { @order.stage == :confirmed(layout) }
+  claim before chalk.sheet(_, layout) { @order.stage == :confirmed(layout) }
   claim before show.price(layout, _) { @order.stage == :confirmed(layout) }
 
   match @order.stage {
     :drafting => ""
     :choosing(layouts) => show.offer(@order.brief(), layouts, shop)
-    :confirmed(chosen) => chalk.sheet(chosen) + show.price(chosen, shop.rates)
+    :confirmed(chosen) => chalk.sheet(@order.brief(), chosen) + show.price(chosen, shop.rates)
   }
 }

@@ -194,7 +194,8 @@ test "the spelling is confirmed first, and then a layout" {
 
   :choosing(layouts) = copy conversation.order.stage else panic("it's offering layouts")
   marks = conversation.say(["2"])
-  expect marks.starts_with(chalk.sheet(layouts[1])) and asked(marks) == "next"
+  expect marks.starts_with(chalk.sheet(conversation.order.brief(), layouts[1]))
+    and asked(marks) == "next"
   expect conversation.say(["show"]).ends_with(marks)
   expect conversation.order.stage == :confirmed(layouts[1])
 }
@@ -480,6 +481,31 @@ test "a shop front is lettered on its board, and down the middle of both piers" 
   }
 }
 
+// The headings on a chalk sheet, each with the line that comes after it.
+fn headings(sheet: Str) -> List<Text> {
+  lines = sheet.lines()
+  var found = List<Text>()
+  for i, line in lines {
+    if line.starts_with("Panel") { found.push("{line} / {lines[i + 1]}") }
+  }
+
+  found
+}
+
+test "the summary and the sheet give the panels, and there's one price" {
+  var conversation = front()
+  offer = conversation.say(["done", "yes"])
+  expect offer.contains("\n  JOLLOF  (200 mm, reads from 50 m)  [panel left]\n  TILAPIA  (")
+
+  sheet = conversation.say(["1"])
+  expect headings(sheet) == [
+    "Panel: top / Line 1: GOD IS ABLE CHOP BAR",
+    "Panel: left / Line 3: FUFU",
+    "Panel: right / Line 8: TILAPIA",
+  ]
+  expect sheet.count("Total: ") == 1 and sheet.contains(" for 80 letters: ")
+}
+
 // The number is 1488 mm wide in 200 mm letters, and the pier has 1340.
 test "when the wording doesn't fit, the panel that's too full is named" {
   var conversation = front()
@@ -571,6 +597,7 @@ test "an empty panel stays bare, even if it has no room for a letter" {
   var conversation = halved_oval()
   _ = conversation.say([each("east 1500 0 1500 1500", "east 1500 0 20 20")])
   expect conversation.lay_out().all(found => around(found.blocks).right <= 1_470)
+  expect headings(conversation.say(["1"])) == ["Panel: west / Line 1: CHOP"]
 }
 
 // ## Any customer

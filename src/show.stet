@@ -76,9 +76,10 @@ pub fn offer(brief: Brief, layouts: [Layout], shop: Painter) -> Text {
   var out = ""
   for i, found in layouts {
     out.add("Layout {i + 1}\n{sketch.draw(brief, found)}")
-    for block in found.blocks {
+    for n, block in found.blocks {
       size = "{block.height} mm, reads from {shop.reach_in_meters(block.height)} m"
-      out.add("  {block.lines.map(line => line.text()).join(" | ")}  ({size})\n")
+      lines = block.lines.map(line => line.text()).join(" | ")
+      out.add("  {lines}  ({size}){tag(brief.phrases[n], brief.panels)}\n")
     }
   }
 
