@@ -593,6 +593,16 @@ test "a panel that passes a curved edge is lettered only inside the curve" {
   }
 }
 
+test "the sketch shows level words side by side" {
+  var conversation = halved_oval()
+  offer = conversation.say(["put 2 east", "done", "yes"])
+  expect offer.replace(" ", "").replace(".", "").contains("\nCHOPBAR\n")
+
+  conversation = front()
+  dishes = conversation.say(["done", "yes"]).replace(" ", "").replace(".", "").replace("#", "")
+  expect dishes.contains("\nFUFUTILAPIA\n") and dishes.contains("\nJOLLOFEGGS\n")
+}
+
 test "an empty panel stays bare, even if it has no room for a letter" {
   var conversation = halved_oval()
   _ = conversation.say([each("east 1500 0 1500 1500", "east 1500 0 20 20")])
