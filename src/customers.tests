@@ -8,7 +8,7 @@ import ./painter { LeastHeight, Legibility, Painter }
 import ./samples { Shape }
 
 // `parts` are words and telephone numbers, as they're typed. None of them may be broken.
-pub data Wording { rank: Int, parts: List<Text> }
+pub data Wording { rank: Int, parts: List<Text>, panel: Text? = none }
 
 pub data Request {
   shape: Shape,
@@ -18,6 +18,7 @@ pub data Request {
   obstacles: List<Rect>,
   meters: Int,
   phrases: List<Wording>,
+  panels: Map<Text, Rect> = Map(),
 }
 
 const parts: List<Text> = [
@@ -86,6 +87,30 @@ pub fn some_request(edit rng: Rng) -> Request {
   Request { shape, width, height, margin, obstacles, meters: between(edit rng, 1, 25), phrases }
 }
 
+// Cuts the surface into a grid of panels, which is read by rows or by columns, and shares out the
+// phrases. Some panels touch, some are left out and some stay empty.
+pub fn in_some_panels(edit rng: Rng, take request: Request) -> Request {
+  (across, down) = [(1, 1), (2, 1), (1, 2), (3, 1), (2, 2), (4, 2)][rng.below(6)]
+  (width, height) = (request.width / across, request.height / down)
+  by_rows = rng.below(2) == 0
+  for i in 0..across * down {
+    if i > 0 and rng.below(6) == 0 { continue }
+    (column, row) = if by_rows { (i % across, i / across) } else { (i / down, i % down) }
+    request.panels["abcdefgh"[i..i + 1]] = Rect {
+      left: column * width + rng.below(2) * 23,
+      top: row * height + rng.below(2) * 31,
+      right: (column + 1) * width,
+      bottom: (row + 1) * height - rng.below(2) * 41,
+    }
+  }
+
+  names = request.panels.keys()
+  chosen = request.phrases.map(_ => rng.below(names.size)).sorted()
+  for i, at in chosen { request.phrases[i].panel = names[at] }
+  request.meters = between(edit rng, 1, 8)
+  request
+}
+
 // What the customer types, up to the question about the spelling.
 pub fn answers(request: Request) -> List<Text> {
   surface = samples.surface_of(request.shape, request.width, request.height)
@@ -98,5 +123,17 @@ pub fn answers(request: Request) -> List<Text> {
 
   typed += ["done", "{request.meters}"]
   typed += request.phrases.map(phrase => "{phrase.rank} {phrase.parts.join(" ")}")
+  typed.push("done")
+  if request.panels.is_empty() { return typed }
+
+  typed.push("change panels")
+  for name, box in request.panels {
+    typed.push("{name} {box.left} {box.top} {box.right - box.left} {box.bottom - box.top}")
+  }
+
+  for i, phrase in request.phrases {
+    if phrase.panel is some(name) { typed.push("put {i + 1} {name}") }
+  }
+
   typed + ["done"]
 }

@@ -622,6 +622,9 @@ table Move        | line: Str {
   add_phrase      | "2 Waakye 055 123 4567"
   correct_phrase  | "replace 1 3 Spot"
   add_obstacle    | "vent 900 400 300 300"
+  add_panel       | "west 0 0 1m 1m"
+  add_other_panel | "east 1m 0 1m 1m"
+  move_phrase     | "put 2 east"
   give_surface    | "oval 2m 1m"
   give_length     | "30"
   change_surface  | "change surface"
@@ -629,6 +632,7 @@ table Move        | line: Str {
   change_obstacle | "change obstacles"
   change_distance | "change distance"
   change_wording  | "change wording"
+  change_panels   | "change panels"
 }
 
 // This judges by the transcript alone.
@@ -649,15 +653,21 @@ test "what's chalked is the spelling that was last read out and confirmed" (move
   }
 }
 
-// Joins the wording from each line that has this prefix, without any label before it.
+// Joins the wording from each line that has this prefix, without any label before or after it.
 fn words_after(prefix: Str, reply: Str) -> Text {
   lines = reply.lines().filter(line => line.starts_with(prefix))
-  lines.map(line => copy (line.cut(':').1 else line).trim()).join(" ")
+  lines.map(line => copy (line.cut(':').1 else line).cut('[').0.trim()).join(" ")
 }
 
 test "any line at any question gets a reply that ends with a question" (line: Text, given: u8) {
   answers = board + ["1 Bar", "done", "yes", "1"]
   var conversation = after(answers.first_items(given % 9))
+  reply = conversation.say([line])
+  expect conversation.is_over or not asked(reply).is_empty()
+}
+
+test "so does any line at the panels question" (line: Text) {
+  var conversation = front()
   reply = conversation.say([line])
   expect conversation.is_over or not asked(reply).is_empty()
 }

@@ -2,18 +2,23 @@
 // the replies back, and judge them by the customer's answers and the painter's figures alone.
 import random
 import unicode
-import ./customers { Request }
+import ./customers { Request, Wording }
 import ./dialogue { Dialogue }
 import ./painter { Painter }
 import ./samples
 
 // One row of the table of marks, and one line of the sign.
 data Row { letter: Text, left: Int, right: Int, top: Int, bottom: Int }
-data Ruled { text: Text, top: Int, baseline: Int, height: Int, rows: List<Row> }
+data Ruled { panel: Text?, text: Text, top: Int, baseline: Int, height: Int, rows: List<Row> }
 
 test "the printed marks keep the rules, and are what was offered and priced" (seed: u64) {
   set_time_limit(120s)
   _ = check_order(seed)
+}
+
+test "so do those of an order in panels" (seed: u64) {
+  set_time_limit(120s)
+  _ = check_order(seed, has_panels: true)
 }
 
 test "the made-up orders are varied enough to show something" {
@@ -25,11 +30,23 @@ test "the made-up orders are varied enough to show something" {
   expect orders.any(signs => signs.any(sign => sign.size > 6))
 }
 
-test "a customer who takes the distance that's suggested is offered a layout" (seed: u64) {
+test "so are those in panels" {
+  set_time_limit(120s)
+  signs = List
+    .filled_by(20, seed => check_order(u64(seed), has_panels: true))
+    .filter_map(found => copy try found.first())
+  expect signs.size >= 12
+  expect signs.count(sign => sign.any(line => line.panel != sign[0].panel)) >= 5
+}
+
+test "a customer who takes the distance that's suggested is offered a layout" (
+  seed: u64,
+  has_panels: Bool,
+) {
   set_time_limit(120s)
   var rng = random.new(seed), conversation = Dialogue.new()
   shop = customers.some_painter(edit rng)
-  request = Request { ..customers.some_request(edit rng), meters: 1_000 }
+  request = Request { ..some_request(edit rng, has_panels), meters: 1_000 }
   for answer in customers.answers(request) { _ = conversation.reply_to(answer, shop) }
 
   advice = conversation.reply_to("yes", shop).cut_text("which read from ").1 else return
@@ -37,11 +54,16 @@ test "a customer who takes the distance that's suggested is offered a layout" (s
   expect conversation.reply_to("yes", shop).starts_with("Layout 1")
 }
 
+fn some_request(edit rng: random.Rng, has_panels: Bool) -> Request {
+  plain = customers.some_request(edit rng)
+  if has_panels { customers.in_some_panels(edit rng, plain) } else { plain }
+}
+
 // Confirms each layout that's offered in turn, and returns what was chalked for it.
-fn check_order(seed: u64) -> List<List<Ruled>> {
+fn check_order(seed: u64, has_panels: Bool = false) -> List<List<Ruled>> {
   var rng = random.new(seed)
   shop = customers.some_painter(edit rng)
-  request = customers.some_request(edit rng)
+  request = some_request(edit rng, has_panels)
   var conversation = Dialogue.new(), spelling = ""
   for answer in customers.answers(request) {
     spelling = conversation.reply_to(answer, shop)
@@ -49,7 +71,7 @@ fn check_order(seed: u64) -> List<List<Ruled>> {
   }
 
   expect spelling.lines().filter_map(line => line.strip_prefix("    ")?.trim()).join("\n")
-    == request.phrases.map(phrase => painted(phrase.parts.join(" "))).join("\n")
+    == request.phrases.map(phrase => painted(phrase.parts.join(" ")) + tag(phrase)).join("\n")
 
   offer = conversation.reply_to("yes", shop)
   count = offer.lines().count(line => line.starts_with("Layout "))
@@ -68,16 +90,26 @@ fn check_order(seed: u64) -> List<List<Ruled>> {
 
 fn painted(typed: Str) -> Text { unicode.nfc(unicode.upper(typed)) }
 
+fn tag(phrase: Wording) -> Text {
+  if phrase.panel is some(name) { "  [panel {name}]" } else { "" }
+}
+
 fn number(word: Str) -> Int {
   word.trim_suffix(",").to_int() else panic("{word} isn't a number")
 }
 
 // Every line up to the price has to be one that a painter would expect.
 fn read_marks(reply: Str) -> List<Ruled> {
-  var sign = List<Ruled>()
+  var sign = List<Ruled>(), panel: Text? = none
   for line in reply.cut_text("Paint: ").0.lines()[1..] {
+    if line.strip_prefix("Panel: ") is some(name) {
+      expect panel != name and panel == sign.last()?.panel
+      panel = name
+      continue
+    }
+
     if line.strip_prefix("Line {sign.size + 1}: ") is some(text) {
-      sign.push(Ruled { text, top: 0, baseline: 0, height: 0, rows: [] })
+      sign.push(Ruled { panel, text, top: 0, baseline: 0, height: 0, rows: [] })
       continue
     }
 
@@ -107,6 +139,7 @@ fn check_rules(sign: [Ruled], request: Request, shop: Painter) {
   blocks = lines_by_phrase(sign, request)
   for i, block in blocks {
     expect block.all(line => line.height == block[0].height)
+    expect block.all(line => line.panel == request.phrases[i].panel)
     expect block[0].height >= max(request.meters * shop.mm_per_meter, shop.least_height)
     for j, other in blocks {
       if request.phrases[i].rank >= request.phrases[j].rank {
@@ -118,7 +151,8 @@ fn check_rules(sign: [Ruled], request: Request, shop: Painter) {
   for n, line in sign {
     check_letters(line, shop)
     for row in line.rows { check_place(row, request) }
-    if n > 0 {
+    if line.panel is some(name) { check_panel(line, name, request) }
+    if n > 0 and sign[n - 1].panel == line.panel {
       above = sign[n - 1]
       gap = scaled(shop.line_gap, max(above.height, line.height))
       expect above.rows.all(upper => line.rows.all(lower => lower.top - upper.bottom >= gap))
@@ -185,6 +219,14 @@ fn check_place(row: Row, request: Request) {
   }
 }
 
+fn check_panel(line: Ruled, name: Str, request: Request) {
+  box = request.panels.get(name) else panic("there's no panel {name}")
+  for row in line.rows {
+    expect min(row.left - box.left, box.right - row.right) >= request.margin
+    expect min(row.top - box.top, box.bottom - row.bottom) >= request.margin
+  }
+}
+
 // ## The offer
 
 // The sketch and the summary that have this number.
@@ -196,13 +238,20 @@ fn shown_under(wanted: Int, offer: Str) -> List<Text> {
 }
 
 fn check_offer(shown: [Text], sign: [Ruled], request: Request, shop: Painter) {
-  summary = lines_by_phrase(sign, request).map(block => {
+  blocks = lines_by_phrase(sign, request)
+  summary = List.filled_by(blocks.size, i => {
+    block = blocks[i]
     size = "{block[0].height} mm, reads from {block[0].height / shop.mm_per_meter} m"
-    "{block.map(line => line.text).join(" | ")}  ({size})"
+    "{block.map(line => line.text).join(" | ")}  ({size}){tag(request.phrases[i])}"
   })
 
   expect shown.last_items(summary.size) == summary
-  check_sketch(shown[..shown.size - summary.size], sign, request)
+  picture = shown[..shown.size - summary.size]
+  if request.panels.is_empty() {
+    check_sketch(picture, sign, request)
+  } else {
+    check_shared_rows(picture, sign)
+  }
 }
 
 // Each line is drawn once, in the row and the columns that stand for where it's chalked.
@@ -229,6 +278,22 @@ fn check_sketch(picture: [Text], sign: [Ruled], request: Request) {
     }
   }
 }
+
+// Every letter is shown once, and two lines that have the same middle are in the same row.
+fn check_shared_rows(picture: [Text], sign: [Ruled]) {
+  rows = picture.map(row => only_letters(row))
+  texts = sign.map(line => only_letters(line.text))
+  expect rows.join("").char_list().sorted() == texts.join("").char_list().sorted()
+  for n, line in sign {
+    for k, other in sign {
+      if line.baseline - line.height / 2 == other.baseline - other.height / 2 {
+        expect rows.any(row => row.contains(texts[n]) and row.contains(texts[k]))
+      }
+    }
+  }
+}
+
+fn only_letters(text: Str) -> Text { text.split_in(ascii_set(" .#=")).list().join("") }
 
 const background = ascii_set(" .#")
 

@@ -100,6 +100,22 @@ test "every layout that's proposed keeps the rules" (
   }
 }
 
+// The heights in the balanced layout, with a phrase in each of the first few of these panels.
+fn heights_in_panels(panels: [Str], phrases: [Str]) -> List<Int> {
+  plain = samples.brief_of("rectangle 18m 6m", 50, [], phrases)
+  brief = samples.in_panels(plain, panels, List.filled_by(phrases.size, i => Size(i)))
+  heights_in(propose(brief, 200)[0])
+}
+
+test "lesser phrases in other panels make no phrase smaller" (sides: [Side; 6]) {
+  set_time_limit(120s)
+  answers = List.filled_by(3, i => "{"abc"[i..i + 1]} {6_000 * i} 0 {sides[i]} {sides[i + 3]}")
+  panels = answers.map(text => text[..])
+  all = heights_in_panels(panels, ["1 CHOP BAR", "2 OPEN", "3 FUFU"])
+  expect all[..2] == heights_in_panels(panels, ["1 CHOP BAR", "2 OPEN"])
+  expect all[..1] == heights_in_panels(panels, ["1 CHOP BAR"])
+}
+
 // How far apart the two are, across or down. It's negative if they overlap.
 fn distance(rect: Rect, obstacle: Obstacle) -> Int {
   across = max(obstacle.left - rect.right, rect.left - obstacle.left - obstacle.width)
