@@ -1,5 +1,6 @@
 // What the customer asks for.
 import ./geometry { Rect }
+import ./harm
 import ./length { Mm }
 import ./obstacle { Obstacle }
 import ./outline { Outline }
@@ -65,6 +66,8 @@ pub fn Draft.brief(self) -> Brief? {
 }
 
 pub fn Draft.set_outline(edit self, take shape: Outline) {
+  claim if old harm.misplaces_no_panel(self) { harm.misplaces_no_panel(self) }
+
   if @obstacles.find_where(obstacle => obstacle.is_beyond(shape)) is some(i) {
     fail Refusal(
       "Obstacle {i + 1} would be off that surface. Correct the size, or type change obstacles."
@@ -93,6 +96,14 @@ pub fn Draft.add_obstacle(edit self, take obstacle: Obstacle) {
 
 // Adds a panel, or changes the measurements of the one that has its name.
 pub fn Draft.set_panel(edit self, take panel: Panel) {
+  claim if old harm.misplaces_no_panel(self) { harm.misplaces_no_panel(self) }
+  claim if succeeds { @panels.has(old panel) }
+
+  // Every panel keeps its place, and so its phrases, and only the one that's named changes.
+  claim @panels.size >= old @panels.size and every i, before in old @panels {
+    @panels[i].name == before.name and (before.name == old panel.name or @panels[i] == before)
+  }
+
   at = @find_panel(panel.name) else @panels.size
   if at >= max_panels { fail Refusal("The most is {max_panels} panels.") }
   if @outline is some(shape) and not panel.is_within(shape) {
@@ -131,6 +142,18 @@ pub fn Draft.replace_phrase(edit self, number: Str, take phrase: Phrase) {
 
 // Moves a phrase, along with any later one that would otherwise be read before it.
 pub fn Draft.put_phrase(edit self, number: Str, name: Str) {
+  // The phrase goes where the customer said. Any other that moves was to be read after it, but was
+  // in an earlier panel.
+  claim if succeeds {
+    number.to_int() is some(n)
+      and @panels[@phrases[n - 1].panel].name == name
+      and every i, before in old @phrases {
+        chosen = @phrases[n - 1].panel
+        @phrases[i].panel
+          == if i == n - 1 or (i >= n and before.panel < chosen) { chosen } else { before.panel }
+      }
+  }
+
   at = index_of(number, @phrases.size)
   panel = @find_panel(name) else fail Refusal("No panel has that name.")
   if at > 0 and @phrases[at - 1].panel > panel {
@@ -147,6 +170,15 @@ pub fn Draft.remove_obstacle(edit self, number: Str) {
 
 // Its phrases go to the panel before it, or else to the one that takes its place.
 pub fn Draft.remove_panel(edit self, number: Str) {
+  claim if old harm.misplaces_no_panel(self) { harm.misplaces_no_panel(self) }
+
+  // The other panels keep their phrases, though their places in the list may change.
+  claim if succeeds {
+    number.to_int() is some(n) and every i, before in old @phrases {
+      before.panel == n - 1 or @panels.get(@phrases[i].panel) == (old @panels).get(before.panel)
+    }
+  }
+
   at = index_of(number, @panels.size)
   _ = @panels.remove(at)
   for edit phrase in @phrases {

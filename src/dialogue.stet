@@ -143,6 +143,10 @@ fn record(edit draft: Draft, topic: Topic, line: Str, shop: Painter) {
   // No answer leaves an obstacle where it can't be, and so the real one unguarded.
   claim if old harm.strands_no_obstacle(draft) { harm.strands_no_obstacle(draft) }
 
+  // Nor does one leave the panels or their phrases so that the sign would be read out of order.
+  claim if old harm.misplaces_no_panel(draft) { harm.misplaces_no_panel(draft) }
+  claim if old harm.misplaces_no_phrase(draft) { harm.misplaces_no_phrase(draft) }
+
   lowered = line.lower_ascii()
   words = unicode.words(lowered)
   as_typed = unicode.words(line)

@@ -167,6 +167,31 @@ pub spec fn strands_no_obstacle(draft: Draft) -> Bool {
   }
 }
 
+// Each panel is within the surface's width and height, once those are known, and is wholly below
+// or to the right of each earlier one. No two have one name.
+pub spec fn misplaces_no_panel(draft: Draft) -> Bool {
+  every i, panel in draft.panels {
+    (if draft.outline is some(shape) {
+      panel.left + panel.width <= shape.width and panel.top + panel.height <= shape.height
+    })
+      and every j in 0..i {
+        earlier = draft.panels[j]
+        earlier.name != panel.name
+          and (earlier.top + earlier.height <= panel.top
+            or earlier.left + earlier.width <= panel.left)
+      }
+  }
+}
+
+// If there are panels, each phrase is in one, and none is in an earlier panel than a phrase before
+// it.
+pub spec fn misplaces_no_phrase(draft: Draft) -> Bool {
+  every i, phrase in draft.phrases {
+    phrase.panel < max(draft.panels.size, 1)
+      and every j in 0..i { draft.phrases[j].panel <= phrase.panel }
+  }
+}
+
 // The phrases are the same but for their panels.
 pub spec fn says_the_same(phrases: [Phrase], before: [Phrase]) -> Bool {
   phrases.size == before.size and every i, phrase in phrases {

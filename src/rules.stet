@@ -40,10 +40,7 @@ pub fn hold(brief: Brief, layout: Layout) -> Bool {
         and keeps_to_panel(block, brief.phrases[i], brief)
     }
     and respects_ranks(layout.blocks, brief.phrases)
-    and takes_panels_in_order(brief.phrases, brief.panels)
-    and every panel in 0..max(brief.panels.size, 1) {
-      runs_downward(layout.blocks, brief.phrases, panel)
-    }
+    and is_in_order(layout.blocks, brief)
 }
 
 // The lines hold all of the phrase's letters in order, and only a space is left out between two.
@@ -144,7 +141,7 @@ fn is_clear(rect: Rect, brief: Brief) -> Bool {
 fn keeps_to_panel(block: Block, phrase: Phrase, brief: Brief) -> Bool {
   claim if result { harm.paints_only_its_panel(block, phrase, brief) }
 
-  if brief.panels.is_empty() { return phrase.panel == 0 }
+  if brief.panels.is_empty() { return true }
   panel = brief.panels.get(phrase.panel) else return false
   block.lines.all(
     line => line.marks.all(mark => panel.rect().contains(mark.rect.grown(brief.margin)))
@@ -158,19 +155,33 @@ fn respects_ranks(blocks: [Block], phrases: [Phrase]) -> Bool {
 
   every i in 0..blocks.size {
     every j in 0..blocks.size {
-      phrases[i].rank < phrases[j].rank or blocks[i].height <= blocks[j].height
+      if phrases[i].rank == phrases[j].rank {
+        blocks[i].height == blocks[j].height
+      } else {
+        phrases[i].rank < phrases[j].rank or blocks[i].height <= blocks[j].height
+      }
     }
   }
 }
 
-// The panels are listed as they're read, and the phrases never go back to an earlier one.
-fn takes_panels_in_order(phrases: [Phrase], panels: [Panel]) -> Bool {
-  (every i, later in panels {
-    every j in 0..i { later.follows(panels[j]) }
-  })
-    and every i, later in phrases {
-      every j in 0..i { phrases[j].panel <= later.panel }
+// Each panel's lines run downward, and the phrases only ever go on to a panel that's read later.
+fn is_in_order(blocks: [Block], brief: Brief) -> Bool {
+  require blocks.size == brief.phrases.size
+  spec are_in_panels = every i, block in blocks {
+    harm.paints_only_its_panel(block, brief.phrases[i], brief)
+  }
+
+  claim if result and are_in_panels { harm.reads_in_order(blocks, brief) }
+
+  every i in 0..blocks.size {
+    runs_downward(blocks, brief.phrases, brief.phrases[i].panel) and every j in 0..i {
+      may_precede(brief.phrases[j].panel, brief.phrases[i].panel, brief.panels)
     }
+  }
+}
+
+fn may_precede(earlier: Size, later: Size, panels: [Panel]) -> Bool {
+  earlier == later or (earlier < later < panels.size and panels[later].follows(panels[earlier]))
 }
 
 // Each of a panel's lines is wholly below those before it.
