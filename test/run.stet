@@ -21,9 +21,11 @@ fn main() {
   if Exec.stream(server, :output)?.next() is none { panic("the server didn't start") }
 
   for surface in ["rectangle 100m 100m", "oval 100m 100m", "arch 100m 100m 49999", comb()] {
-    started = Clock.monotonic()
-    check_order(port, largest_order(surface), letters: 20 * 100)
-    Console.print("the largest order took {Clock.monotonic() - started}")
+    for panels in ["", most_panels()] {
+      started = Clock.monotonic()
+      check_order(port, largest_order(surface) + panels, letters: 20 * 100)
+      Console.print("the largest order took {Clock.monotonic() - started}")
+    }
   }
 
   _ = tasks.map_index(100, i => {
@@ -43,6 +45,16 @@ fn largest_order(surface: Str) -> Text {
 
   answers.add("done\n1\n")
   for i in 0..20 { answers.add("{i % 9 + 1}{" W".repeat(100)}\n") }
+  answers + "done\n"
+}
+
+// Eight bands across the whole width, each with some of the phrases.
+fn most_panels() -> Text {
+  var answers = "change panels\n"
+  for i, name in "abcdefgh".char_list() {
+    answers.add("{name} 0 {12_500 * i} 100m 12500\nput {2 * i + 1} {name}\n")
+  }
+
   answers + "done\n"
 }
 
