@@ -38,7 +38,7 @@
 - Letter widths and gaps are rounded up to whole millimeters.
 - A surface is at least 50 mm each way. An outline can't touch or cross itself, and has a corner at X = 0 and one at Y = 0.
 - A length with a decimal point needs a unit, except for the distance to the road.
-- A bare 1 to 19 is refused as a rise, a corner's X or Y, or a measurement of an obstacle or a panel. The margin and the distance need no unit.
+- The margin and the distance need no unit, however small they are.
 - An obstacle's name has no digits, so that a measurement can't be taken for part of it.
 - An obstacle that starts beyond the surface is refused. Obstacles stay where they are when the surface is changed, and a surface that would leave one beyond it is refused.
 - The price covers the lettering, on a surface that's ready for it. It leaves out the background.

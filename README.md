@@ -39,9 +39,29 @@ After `yes` come the layouts, and after `1` the marks and the price. In part:
     Labor: 2 h 32 min for 17 letters: GHS 88.67
     Total: GHS 126.67
 
-Lengths are in millimeters unless they end in `cm`, `m`, `in` or `ft`, and positions are from the left and the top. A rise, a corner's X or Y, or an obstacle's measurement from 1 to 19 is refused without a unit, so write `2m` or `12mm`. A 0 needs none, and a bare 20 or more is millimeters. At any time you can type `help`, `show`, `letters`, `change TOPIC`, `new` or `quit`. In a list, `remove 2` takes out an item, and `replace 2 1 New words` corrects a phrase.
+Lengths are in millimeters unless they end in `cm`, `m`, `in` or `ft`, and positions are from the left and the top. A rise, a corner's X or Y, or an obstacle's or a panel's measurement from 1 to 19 is refused without a unit, so write `2m` or `12mm`. A 0 needs none, and a bare 20 or more is millimeters. At any time you can type `help`, `show`, `letters`, `change TOPIC`, `new` or `quit`. In a list, `remove 2` takes out an item, and `replace 2 1 New words` corrects a phrase.
 
-An order may have sides of up to 100 m, 100 corners, 50 obstacles, and 20 phrases of 200 letters each.
+An order may have sides of up to 100 m, 100 corners, 50 obstacles, 8 panels, and 20 phrases of 200 letters each.
+
+## Panels
+Panels say which words go where, as on a shop front with a board over its shutter and a pier on each side. They're only asked about after `change panels`. This puts phrases 1 and 2 on the board, 3 to 7 on the left and the rest on the right:
+
+    change panels
+    top 0 0 5000 800
+    left 0 800 1500 2200
+    right 3500 800 1500 2200
+    put 3 left
+    put 8 right
+    done
+
+- A panel is a name, then its left, top, width and height. The name is one word of the letters a to z, in either case. Giving it again changes the measurements, and keeps the panel's place and phrases.
+- Panels are read as they're listed, so each is wholly below or wholly to the right of each earlier one. They may touch. Each is within the surface's width and height, but may cover an obstacle or pass a curved or sloping edge. A panel or a surface that would break these rules is refused.
+- Phrases start in the first panel, and a new one joins the last phrase's. `put 3 left`, at the wording or the panels question, moves phrase 3 along with any later phrase that would otherwise be in an earlier panel. It's refused if it would leave an earlier phrase in a later panel.
+- Replacing or removing a phrase moves nothing. `remove 2` at the panels question moves that panel's phrases to the one before it, or else to the one after. With no panel left, the whole surface is used again.
+
+Each panel's phrases run from top to bottom, centered in the room that they have there, and keep the margin from its edges. Heights are judged across the whole sign. If the wording doesn't fit, each panel that has too little room is named.
+
+Wherever the phrases are listed, each is followed by its panel, as in `[panel left]`. The sketch shows level lines side by side. The chalk sheet has a heading such as `Panel: left` before each lettered panel's lines, and positions are still from the surface's left and top. There's one price for the whole sign.
 
 ## Telephone numbers
 Digits stay on one line if they have only spaces, dashes, dots, colons, stars, bullets, brackets or a plus between them. So do those around a slash, unless it seems to stand between two whole numbers. A run of the letter O that touches a digit counts as zeros, as in `O2O 811 2233`, and is still painted as it was typed. Before the spelling is confirmed, the customer is told what will stay on one line.
@@ -73,10 +93,12 @@ Widths, rises, drops and gaps are in thousandths of a capital's height.
 ## What's proved, checked and tested
 **Checked on every order.** The search for a layout isn't proved. Each layout that it proposes goes through src/rules.stet, and one that failed would end the connection before it was shown. It's proved that an order holds no layout that hasn't passed for its current answers, and that in a layout which passes:
 - each phrase has all of its letters, in order, and no others
-- letters run from left to right, and each line is wholly below all that come before it
+- letters run from left to right, and each line is wholly below all that come before it in its panel, or on a surface that has none
+- the phrases never go back to an earlier panel, and each line is wholly below or to the right of each line in an earlier one
+- every letter is in its phrase's panel, and keeps the margin from that panel's edges
 - every letter is inside the outline, and none comes within the margin of an obstacle or an edge
 - each letter stands on its baseline at its phrase's height, with its own width, accent, tail and gap
-- no letter is taller than any letter of a more important phrase, leaving aside accents and tails
+- no letter is taller than any letter of a more important phrase, leaving aside accents and tails, and phrases of equal importance have one height, whichever panels they're in
 - every letter has `mm_per_meter` of height for each meter to the road, even without its accent or tail
 - no line begins inside a telephone number that's written with spaces, dashes, dots, colons, stars, bullets, brackets or a plus, counting a run of Os that touches a digit as zeros. Digits are parted at a slash only if it has at least nine on each side, and those after it begin with 0 or a plus
 
@@ -86,13 +108,16 @@ Those proofs start from the answers once they've been read, and stop at each let
 - Chalk marks and a price are only worked out for the confirmed layout, which was one of those on offer. Only the word `yes` confirms the spelling, and only its own number confirms a layout. Changing an answer takes back both confirmations.
 - A phrase is only accepted if its first word is a single digit, and that digit is its importance.
 - No answer leaves an obstacle that starts beyond the surface's width or height.
+- No answer leaves a panel beyond the surface's width or height, out of reading order or with another's name. None leaves a phrase without a panel, if there are any, or in an earlier panel than a phrase before it.
+- A `put` that's accepted moves its phrase to the panel that's named, and moves only those others that have to follow it. Giving a panel again keeps every panel's place, and removing one leaves the other panels their phrases.
 - The area to paint is each letter's `ink` share of its rectangle, with any accent or tail. It's never short, and is over by less than a square millimeter for each letter.
 - The milliliters and the tins that are worked out for an area cover every coat of it, and one fewer of either wouldn't.
 - The time is the setup, the minutes for each letter and the filling of every coat, rounded up to a minute. The total is the tins plus that time at the hourly price, and more work never costs less.
 
 **Only tested.**
 - Reading the answers: splitting a line into words, reading lengths, asking for a missing unit, turning a shape into edges that lie inside its curve, and finding each letter and its gap in the painter's file.
+- That a good panel or `put` is accepted, which panel gets a new or replaced phrase or those of a removed panel, and which panels are named as too full.
 - That such a slash is really between two numbers, and not inside one of several. The ways to write a number that can still be broken are listed above.
-- That a layout is found when one fits, within the limits in NOTES.md, and that the check accepts a good one.
-- All that's printed, and passing the area on to the price. src/printed.tests takes generated orders and painters through the dialogue, and reads the table of marks back for each layout on offer. The table has to keep the rules for what the customer typed, and agree with the sketch and the summary that had its number, and with the price.
-- test/run.stet runs the largest orders, and 100 customers at once, through the built server.
+- That a layout is found when one fits, within the limits in NOTES.md, and that the check accepts a good one. That lines are centered, and that a cramped panel holds down no more important phrase.
+- All that's printed, and passing the area on to the price. src/printed.tests takes generated painters and orders, with panels and without, through the dialogue, and reads the table of marks back for each layout on offer. The table has to keep the rules for what the customer typed, and agree with the sketch and the summary that had its number, and with the price.
+- test/run.stet runs the largest orders, with panels and without, and 100 customers at once, through the built server.

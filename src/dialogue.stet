@@ -36,6 +36,10 @@ const help: Text = """
     letters         to see which letters the painter has
     new             to start another sign
     quit
+  To say which words go where, as on a shop front's board and piers, type change panels. Then:
+    NAME LEFT TOP WIDTH HEIGHT    adds a panel, or changes the one that has that name
+    put NUMBER NAME               moves a phrase there, with any later ones in earlier panels
+  Panels are read as they're listed, so each is wholly below or to the right of each earlier one.
 
   """
 

@@ -331,6 +331,11 @@ fn Dialogue.placement(edit self) -> Text {
   listed.map(line => copy (line.cut_text("  [panel ").1 else "-")[..1]).join("")
 }
 
+test "the help explains panels" {
+  reply = after([]).reply_to("help", samples.shop())
+  expect reply.contains("change panels") and reply.contains("put NUMBER NAME")
+}
+
 test "a panel that's given again keeps its place, whatever its case" {
   var conversation = front()
   listed = """
