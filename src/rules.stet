@@ -196,10 +196,7 @@ fn runs_downward(blocks: [Block], phrases: [Phrase], panel: Int) -> Bool {
     }
 
     if phrases[i].panel != panel { continue }
-    spec start = reached
     for line in block.lines {
-      invariant reached >= start
-
       if line.marks.any(mark => mark.rect.top < reached) { return false }
       for mark in line.marks { reached = max(reached, mark.rect.bottom) }
     }
