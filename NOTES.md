@@ -1,7 +1,7 @@
 # Notes
 
 ## Open questions about the spec
-- **Should a lesser phrase grow to fill a roomy panel?** For now it doesn't. Each importance is a step smaller than the one before it, as on any sign. So when OPEN is held to 300 mm by a small panel, a lesser BAR gets at most 210 mm, however large its own panel is.
+None.
 
 ## What must always hold
 1. The sign says exactly what I confirmed, in the order that I gave it. If it has panels, it's read panel by panel.
@@ -9,9 +9,11 @@
 3. A less important phrase is never taller than a more important one, whichever panel it's in.
 4. My telephone number is never broken across lines, and no part of it is taken for an importance.
 5. Every phrase can be read from the road, and not just the main one.
-6. Nothing is chalked or priced until I've confirmed the spelling and the layout, and if I change anything I'm asked again. That includes changing a panel or moving a phrase.
+6. Nothing is chalked or priced until I've confirmed the spelling and the layout, and if I change anything I'm asked again. That includes changing a panel or a height, or moving a phrase.
 7. The paint that's estimated is enough for the letters, and the price is the paint plus the labor.
 8. Every letter is in the panel that I chose for it, and keeps my margin from that panel's edges.
+9. A height that I've set is chalked exactly, and is never quietly changed.
+10. An order with no height set gets the same layouts, marks and price as it did before heights could be set.
 
 ## Other rules
 - Each phrase starts on a new line, and a line ends only at a space. Words are never hyphenated or squeezed.
@@ -19,7 +21,11 @@
 - If the wording can't all be read from the road, no layout is offered, and the customer is told from how far it could be read. They're also told each panel whose phrases don't fit at the least readable height.
 - A phrase's height is that of its capitals, without accents and tails, both for importance and for reading from the road. So an Ã or a Q in a lesser phrase can reach further than a greater one's letters.
 - Phrases of equal importance have the same height, across the whole sign. Only the order of the importances matters, and not how far apart their numbers are.
-- A less important phrase may be as tall as a more important one when both are at the least readable height.
+- A lesser phrase doesn't grow by itself to fill a roomy panel. Each importance is a step smaller than the one before it, whether that one's height was set or chosen. So under OPEN at 300 mm, a lesser BAR gets at most 210 mm, unless a height is set that calls for more.
+- A less important phrase may be as tall as a more important one when both are at the least readable height, or when a set height calls for it.
+- No rule gives way to a set height. If one is too small for the road or the painter, taller than one that's set for a greater importance, or leaves too little room, no layout is offered. That's judged after `yes`, since any other answer may still change, and the height stays set.
+- Where there's too little room, the heights that are named are those that wouldn't fit even if no other were set. If they only fail together, each that bears on that panel is named. A height isn't blamed for wording that doesn't fit anyway, if it would fit at the distance that's suggested.
+- `height 2 auto` is accepted even if importance 2 has no set height, so long as a phrase has that importance.
 - Within a panel, or on a surface that has none, lines run from top to bottom, one at each level. A line uses just one side of an obstacle, so it takes a panel on each side to letter both.
 - A panel that's full of lesser phrases doesn't hold down a more important phrase in another.
 - Lines in different panels are kept apart only by the margin, and not by the painter's gap between lines. They aren't lined up with each other.
