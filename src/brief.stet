@@ -5,7 +5,7 @@ import ./length { Mm }
 import ./obstacle { Obstacle }
 import ./outline { Outline }
 import ./panel { Panel }
-import ./phrase { Phrase }
+import ./phrase { Phrase, Rank }
 import ./refusal { Refusal }
 import ./road { Road }
 
@@ -21,6 +21,7 @@ pub data Brief {
   min_height: Mm,
   panels: List<Panel>,
   phrases: List<Phrase>,
+  heights: Map<Rank, Mm> = Map(),  // those that the customer has set
 }
 
 // The rectangle that's lettered with a panel's phrases. With no panels, it's the whole surface.

@@ -318,6 +318,15 @@ pub spec fn is_readable(block: Block, brief: Brief) -> Bool {
   }
 }
 
+// If a height is set for the phrase's importance, it's the one that's quoted and chalked.
+pub spec fn changes_no_set_height(block: Block, phrase: Phrase, brief: Brief) -> Bool {
+  if brief.heights.get(phrase.rank) is some(height) {
+    block.height == height and every line in block.lines {
+      every mark in line.marks { body_height(mark, block) == height }
+    }
+  }
+}
+
 // Every letter has the painter's height for each meter of the distance that the customer gave.
 pub spec fn reads_from(road: Road, blocks: [Block]) -> Bool {
   every block in blocks {

@@ -23,6 +23,7 @@ pub fn hold(brief: Brief, layout: Layout) -> Bool {
         and harm.paints_only_its_panel(block, brief.phrases[i], brief)
         and harm.distorts_no_letter(block)
         and harm.is_readable(block, brief)
+        and harm.changes_no_set_height(block, brief.phrases[i], brief)
     }
   }
 
@@ -36,6 +37,7 @@ pub fn hold(brief: Brief, layout: Layout) -> Bool {
       spells(block, brief.phrases[i])
         and keeps_numbers_whole(block, brief.phrases[i])
         and block.height >= brief.min_height
+        and keeps_set_height(block, brief.phrases[i], brief)
         and fits(block, brief)
         and keeps_to_panel(block, brief.phrases[i], brief)
     }
@@ -77,6 +79,10 @@ fn keeps_numbers_whole(block: Block, phrase: Phrase) -> Bool {
 fn copies_from(line: Line, phrase: Phrase) -> Bool {
   line.end() <= phrase.letters.size
     and every i, mark in line.marks { mark.letter == phrase.letters[line.start + i] }
+}
+
+fn keeps_set_height(block: Block, phrase: Phrase, brief: Brief) -> Bool {
+  brief.heights.get(phrase.rank) is not some(height) or block.height == height
 }
 
 fn fits(block: Block, brief: Brief) -> Bool {

@@ -42,6 +42,12 @@ test "a phrase is readable, and no taller than a more important one" {
   expect not hold(sample(), placed(number_height: 39))
 }
 
+test "a phrase has exactly the height that's set for its importance" {
+  brief = Brief { ..sample(), heights: Map.of_pairs([(2, 100)]) }
+  expect hold(brief, placed(number_height: 100))
+  expect not hold(brief, placed(number_height: each(99, 101)))
+}
+
 test "lines don't overlap or change places" {
   expect hold(sample(), placed(baseline: 400))
   expect not hold(sample(), placed(baseline: each(401, 800)))

@@ -1,10 +1,11 @@
 // Tries letter heights. Phrases of one rank share a height, whichever panels they're in, and each
-// later rank is a step smaller, but never too small to read from the road.
+// later rank is a step smaller, but never too small to read from the road. A rank whose height is
+// set has just that height, and holds the earlier ranks up to it.
 import ./alphabet { Extent }
 import ./brief { Brief }
 import ./layout { Block, Layout }
 import ./length { Mm }
-import ./phrase { Piece }
+import ./phrase { Piece, Rank }
 import ./room { Room }
 import ./stack { Part, Strip }
 
@@ -19,8 +20,14 @@ table Style | step: Int | breaks_phrases: Bool {
 data Section { panel: Size, start: Size, end: Size, space: Room? }
 
 // Returns a layout in each style that fits, without repeats. It's empty if the wording doesn't fit
-// even with every phrase at the least readable height.
+// even with every phrase at its least height, or if a set height is below that.
 pub fn propose(brief: Brief, line_gap: Extent) -> List<Layout> {
+  if brief.heights.any(
+    (rank, height) => height < least_height(rank, brief.min_height, brief.heights)
+  ) {
+    return []
+  }
+
   sections = sections_of(brief)
   var layouts = List<Layout>()
   for style in Style.all {
@@ -57,21 +64,41 @@ pub fn overfull_panels(brief: Brief, line_gap: Extent) -> List<Text> {
 fn in_style(brief: Brief, sections: [Section], line_gap: Extent, style: Style) -> Layout? {
   parts = parts_of(brief, style)
   ranks = Set.of(brief.phrases.map(phrase => phrase.rank)).keys().sorted()
-  levels = brief.phrases.map(phrase => ranks.count(rank => rank < phrase.rank))
+  var heights =
+    brief.phrases.map(phrase => least_height(phrase.rank, brief.min_height, brief.heights))
+  if not all_fit(sections, parts, heights, line_gap) { return none }
 
-  // All of the levels grow together at first. Then the last is left behind, and so on, so that a
-  // long telephone number or a cramped panel doesn't hold down the name.
-  var heights = List.filled(parts.size, brief.min_height), top = brief.min_height
-  for growing in reverse 1..=ranks.size {
-    before = copy heights
-    top = try largest(top, brief.outline.height, tried => {
-      all_fit(sections, parts, grown(before, levels, growing, tried, style), line_gap)
-    })
+  // The first rank leads all of the others. Then each set one leads those after it, so that they
+  // can come within a step of it, however little room the first had.
+  for first, leader in ranks {
+    if first > 0 and not brief.heights.has(leader) { continue }
 
-    heights = grown(before, levels, growing, top, style)
+    // They all grow together at first. Then the last is left behind, and so on, so that a long
+    // telephone number or a cramped panel doesn't hold down the name.
+    var top = brief.min_height
+    for last in reverse first..ranks.size {
+      if brief.heights.has(ranks[last]) { continue }
+      growing = ranks[first..last + 1]
+      before = copy heights
+      top = try largest(top, brief.outline.height, tried => {
+        all_fit(sections, parts, grown(before, brief, growing, tried, style), line_gap)
+      })
+
+      heights = grown(before, brief, growing, top, style)
+    }
   }
 
   Layout { blocks: sections.flat_map(section => section.place(brief, parts, heights, line_gap)) }
+}
+
+// A phrase is no shorter than a height that's set for its own rank or a later one.
+fn least_height(rank: Rank, min_height: Mm, set: Map<Rank, Mm>) -> Mm {
+  var least = min_height
+  for other, height in set {
+    if other >= rank { least = max(least, height) }
+  }
+
+  least
 }
 
 // An empty panel has no section, so it can't be too small.
@@ -117,13 +144,20 @@ fn parts_of(brief: Brief, style: Style) -> List<Part> {
   })
 }
 
-// Raises the first `growing` levels, so that the most important one is `top` high.
-fn grown(heights: [Mm], levels: [Int], growing: Int, top: Mm, style: Style) -> List<Mm> {
-  List.filled_by(heights.size, i => {
-    var share = top
-    for _ in 0..levels[i] { share = Mm(share * style.step / 100) }
-    if levels[i] < growing { max(heights[i], share) } else { heights[i] }
-  })
+// Raises these ranks, so that the first is `top` high and each other is a step smaller. No rank's
+// share is more than its set height, so a set height stays as it is.
+fn grown(take heights: List<Mm>, brief: Brief, ranks: [Rank], top: Mm, style: Style) -> List<Mm> {
+  var share = top
+  for rank in ranks {
+    if brief.heights.get(rank) is some(set) { share = min(share, set) }
+    for i, phrase in brief.phrases {
+      if phrase.rank == rank { heights[i] = max(heights[i], share) }
+    }
+
+    share = Mm(share * style.step / 100)
+  }
+
+  heights
 }
 
 // The largest height that fits, supposing that any smaller one does too. Only a height that has

@@ -39,6 +39,50 @@ test "wording that can't be read from the road gets no layout" {
   expect tallest_even_height(brief, 200, tallest + 1) is none
 }
 
+// ## Set heights
+
+// The heights in each layout, on a wall that's 20 m wide.
+fn heights_on_wall(height: Int, set: [(Rank, Mm)]) -> List<List<Int>> {
+  plain = samples.brief_of("rectangle 20m {height}", 50, [], ["1 BAR", "2 OPEN", "3 FUFU"])
+  brief = Brief { ..plain, heights: Map.of_pairs(set) }
+  layouts = propose(brief, 0)
+  expect layouts.all(found => rules.hold(brief, found))
+  layouts.map(found => heights_in(found))
+}
+
+test "lesser phrases are a step smaller than a set height, however much room there is" {
+  expect heights_on_wall(4_100, [(1, 400)]) == [[400, 280, 196], [400, 180, 81], [400, 240, 144]]
+}
+
+test "a greater phrase takes the room that a set height leaves" {
+  expect heights_on_wall(500, [(2, 50), (3, 50)]) == [[300, 50, 50]]
+  expect heights_on_wall(4_100, [(2, 200)])[0] == [3_660, 200, 140]
+}
+
+test "greater phrases are held up to a set height" {
+  expect heights_on_wall(500, [(3, 133)]) == [[134, 133, 133]]
+  expect heights_on_wall(4_100, [(1, 400), (3, 350)]) == [[400, 350, 350]]
+}
+
+test "lesser phrases shrink to make room for a set height" {
+  expect heights_on_wall(500, [(1, 320)]) == [[320, 40, 40]]
+}
+
+test "a set height that's unreadable, out of order or too tall gets no layout" {
+  expect heights_on_wall(500, [(3, 39)]).is_empty()
+    and not heights_on_wall(500, [(3, 40)]).is_empty()
+  expect heights_on_wall(500, [(1, 100), (3, 101)]).is_empty()
+  expect heights_on_wall(500, [(1, 100), (3, 100)]) == [[100, 100, 100]]
+  expect heights_on_wall(500, [(1, 321)]).is_empty() and heights_on_wall(500, [(3, 134)]).is_empty()
+}
+
+test "a cramped name doesn't hold down what comes after a set height" {
+  plain = samples.brief_of("rectangle 5m 2m", 50, [], ["1 BAR", "2 OPEN", "3 FUFU"])
+  brief = samples.in_panels(plain, ["top 0 0 5m 400", "low 0 400 5m 1600"], [0, 1, 1])
+  found = propose(Brief { ..brief, heights: Map.of_pairs([(2, 300)]) }, 200)[0]
+  expect heights_in(found) == [300, 300, 210]
+}
+
 // ## Generated signs
 // These are judged by plain arithmetic on the real shapes, as well as by rules.stet.
 
