@@ -41,6 +41,7 @@ pub data Draft {
   road: Road? = none,
   panels: List<Panel> = [],
   phrases: List<Phrase> = [],
+  heights: Map<Rank, Mm> = Map(),
 }
 
 // Returns none until every question has an answer.
@@ -54,6 +55,7 @@ pub fn Draft.brief(self) -> Brief? {
       and @road?.min_height == made.min_height
       and @panels == made.panels
       and @phrases == made.phrases
+      and @heights == made.heights
   }
 
   Brief {
@@ -63,6 +65,7 @@ pub fn Draft.brief(self) -> Brief? {
     min_height: try @road?.min_height,
     panels: @panels,
     phrases: @phrases,
+    heights: @heights,
   }
 }
 
@@ -139,7 +142,19 @@ pub fn Draft.replace_phrase(edit self, number: Str, take phrase: Phrase) {
   at = index_of(number, @phrases.size)
   phrase.panel = @phrases[at].panel
   @phrases[at] = phrase
+  @forget_unused_heights()
 }
+
+// With no height, the search chooses one again. Whether a height can be given depends on the other
+// answers, which may still change, so that's left until the sign is laid out.
+pub fn Draft.set_height(edit self, rank: Rank, height: Mm?) {
+  if not has_rank(@phrases, rank) { fail Refusal("No phrase has importance {rank}.") }
+  if height is some(mm) { @heights[rank] = mm } else { _ = @heights.swap_remove(rank) }
+}
+
+fn Draft.forget_unused_heights(edit self) { @heights.retain((rank, _) => has_rank(@phrases, rank)) }
+
+fn has_rank(phrases: [Phrase], rank: Rank) -> Bool { phrases.any(phrase => phrase.rank == rank) }
 
 // Moves a phrase, along with any later one that would otherwise be read before it.
 pub fn Draft.put_phrase(edit self, number: Str, name: Str) {
@@ -189,6 +204,7 @@ pub fn Draft.remove_panel(edit self, number: Str) {
 
 pub fn Draft.remove_phrase(edit self, number: Str) {
   _ = @phrases.remove(index_of(number, @phrases.size))
+  @forget_unused_heights()
 }
 
 // Finds an item of a list by the number that the customer sees beside it.

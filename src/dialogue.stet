@@ -5,6 +5,7 @@ import unicode
 import ./brief { Draft }
 import ./chalk
 import ./harm
+import ./height
 import ./length
 import ./obstacle
 import ./order { Order }
@@ -162,6 +163,10 @@ fn record(edit draft: Draft, topic: Topic, line: Str, shop: Painter) {
     (:obstacles, ["remove", number]) => draft.remove_obstacle(number)
     (:obstacles, _) => draft.add_obstacle(obstacle.read(words))
     (:wording | :panels, ["put", number, name]) => draft.put_phrase(number, name)
+    (:wording, ["height", ..]) => {
+      (rank, mm) = height.read(words[1..])
+      draft.set_height(rank, mm)
+    }
     (:wording, ["remove", number]) => draft.remove_phrase(number)
     (:wording, ["replace", number, ..]) =>
       draft.replace_phrase(number, phrase.read(as_typed[2..], shop.alphabet))

@@ -615,6 +615,137 @@ test "an empty panel stays bare, even if it has no room for a letter" {
   expect headings(conversation.say(["1"])) == ["Panel: west / Line 1: CHOP"]
 }
 
+// ## Set heights
+
+// A board with a name and a number, at the wording question.
+fn chop_bar() -> Dialogue {
+  after(["rectangle 3m 1m", "50", "done", "20", "1 Chop Bar", "2 024 412 3456"])
+}
+
+// The height and the width of a phrase's letters, none of which has an accent or a tail.
+fn size_of(found: Layout, index: Size) -> (Int, Int) {
+  box = around(found.blocks[index..index + 1])
+  (box.bottom - box.top, box.right - box.left)
+}
+
+fn Dialogue.listed_heights(edit self) -> List<Text> {
+  @say(["show"]).lines().filter_map(line => copy try line.strip_prefix("Height of importance "))
+}
+
+test "a set height is listed and is in every layout, and the name is still made large" {
+  var conversation = chop_bar()
+  expect conversation.say(["height 2 100"])
+    .contains("024 412 3456\nHeight of importance 2: 100 mm\n? wording:")
+  for found in conversation.lay_out() {
+    expect size_of(found, 1) == (100, 744) and 490 <= found.blocks[0].height <= 500
+  }
+}
+
+test "a height can be given again, in any case and unit, and is priced" {
+  var conversation = chop_bar()
+  _ = conversation.say(["height 2 100", "HEIGHT 2 6in", "height 1 40cm"])
+  expect conversation.listed_heights() == ["1: 400 mm", "2: 152 mm"]
+
+  [only] = conversation.lay_out() else panic("there's one layout")
+  expect size_of(only, 0) == (400, 2_320) and size_of(only, 1) == (152, 1_144)
+  sheet = conversation.say(["1"])
+  expect sheet.contains("Paint: 89 ml ") and sheet.contains("Total: GHS 124.92\n")
+}
+
+test "a bad height is refused with its reason, and changes nothing" {
+  var conversation = chop_bar()
+  if each(true, false) { _ = conversation.say(["height 2 100"]) }
+  before = conversation.say(["show"])
+  (answer, reason) = each(
+    ("height 2 15", "a unit"),
+    ("height 2 1.5", "a unit"),
+    ("height 2 0", "can't be 0"),
+    ("height 2 0.4mm", "can't be 0"),
+    ("height 2 -150", "isn't a length"),
+    ("height 2 101m", "more than 100 m"),
+    ("height", "IMPORTANCE LENGTH"),
+    ("height 2", "IMPORTANCE LENGTH"),
+    ("height 2 150 200", "IMPORTANCE LENGTH"),
+    ("height 02 150", "one digit"),
+    ("height 0 150", "one digit"),
+    ("height 3 150", "No phrase has importance 3"),
+    ("height 3 auto", "No phrase has importance 3"),
+  )
+  refusal = conversation.say([answer]).lines()[0]
+  expect refusal.starts_with("! ") and refusal.contains(reason)
+  expect conversation.say(["show"]) == before
+}
+
+test "the word height can still be painted, or name a panel" {
+  var conversation = chop_bar()
+  expect conversation.say(["2 Height 150"]).contains("Phrase 3, importance 2: HEIGHT 150\n")
+  expect conversation.say(["change panels", "height 0 0 3m 1m"]).starts_with("Panel 1: height,")
+  expect conversation.say(["height 2 150"]).starts_with("! ")
+  expect conversation.listed_heights().is_empty()
+}
+
+fn Dialogue.is_laid_out_as_usual(edit self) -> Bool {
+  var usual = chop_bar()
+  layouts = @lay_out()
+  layouts == usual.lay_out() and layouts.map(found => found.blocks[1].height) == [327, 225, 295]
+}
+
+test "a height belongs to the importance, and is forgotten with its last phrase" {
+  var conversation = chop_bar()
+  _ = conversation.say(["height 2 150", "2 Fufu"])
+  for found in conversation.lay_out() {
+    expect size_of(found, 1).0 == 150 and size_of(found, 2).0 == 150
+  }
+
+  _ = conversation.say(["change wording", "remove 3"])
+  expect conversation.listed_heights() == ["2: 150 mm"]
+  _ = conversation.say(["remove 2"])
+  expect conversation.listed_heights().is_empty()
+  _ = conversation.say(["2 024 412 3456"])
+  expect conversation.is_laid_out_as_usual()
+}
+
+test "a phrase that's replaced gets the height of its new importance" {
+  var conversation = chop_bar()
+  _ = conversation.say(["height 1 200", "height 2 150", "replace 2 2 Fufu"])
+  expect conversation.listed_heights() == ["1: 200 mm", "2: 150 mm"]
+  _ = conversation.say(["replace 2 1 Fufu"])
+  expect conversation.listed_heights() == ["1: 200 mm"]
+  expect conversation.lay_out().all(found => size_of(found, 1).0 == 200)
+}
+
+test "auto hands a height back, whether or not it was set" {
+  var conversation = chop_bar()
+  if each(true, false) { _ = conversation.say(["height 2 150"]) }
+  expect conversation.say(["height 2 Auto"]).starts_with("Phrase 1,")
+  expect conversation.is_laid_out_as_usual()
+}
+
+test "after a height is set, both are confirmed again" {
+  var conversation = chop_bar()
+  expect conversation.say(["done", "yes", "1"]).contains("GHS")
+  expect asked(conversation.say(["change wording", "height 2 150", "done"])) == "spelling"
+  expect conversation.say(["1"]).starts_with("! ")
+}
+
+// Two phrases, in a small panel and a big one, at the wording question.
+fn side_by_side(first: Str, second: Str) -> Dialogue {
+  panels = ["change panels", "small 0 0 1000 400", "big 1000 0 2000 1000", "done"]
+  after(["rectangle 3m 1m", "50", "done", "10"] + panels + [first, second, "put 2 big"])
+}
+
+test "a set height can fill a roomy panel" {
+  var conversation = side_by_side("1 Open", "2 Bar")
+  _ = conversation.say(["height 2 280"])
+  for found in conversation.lay_out() {
+    expect size_of(found, 1) == (280, 643) and 290 <= size_of(found, 0).0 <= 300
+  }
+
+  conversation = front()
+  _ = conversation.say(["done", "change wording", "height 3 270"])
+  expect conversation.lay_out().all(found => found.blocks[2..].all(dish => dish.height == 270))
+}
+
 // ## Any customer
 
 table Move        | line: Str {
@@ -630,6 +761,7 @@ table Move        | line: Str {
   add_panel       | "west 0 0 1m 1m"
   add_other_panel | "east 1m 0 1m 1m"
   move_phrase     | "put 2 east"
+  set_height      | "height 2 150"
   give_surface    | "oval 2m 1m"
   give_length     | "30"
   change_surface  | "change surface"

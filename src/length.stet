@@ -31,8 +31,9 @@ pub fn read(word: Str) -> Mm {
   Mm.of(read_mm(word, :mm)) else fail Refusal("\"{word}\" is more than {max_mm / 1_000} m.")
 }
 
-// Reads a length that says where letters may go. Whoever types a bare 2 likely means meters or
-// feet, and letters would then land on the real obstacle, or run off the real board.
+// Reads a length that says where letters may go, or how high they are. Whoever types a bare 2
+// likely means meters or feet, and letters would then land on the real obstacle, or run off the
+// real board.
 pub fn read_measurement(word: Str) -> Mm {
   mm = read(word)
   if 0 < mm < least_without_unit and word.chars.all(c => c.is_digit()) {

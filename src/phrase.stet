@@ -33,7 +33,7 @@ pub fn read(words: [Str], known: Alphabet) -> Phrase {
 }
 
 // A word such as 02 or +1 is the start of a telephone number, and not an importance.
-fn rank_of(word: Str) -> Rank? {
+pub fn rank_of(word: Str) -> Rank? {
   if word.size == 1 { Rank.of(Int(word[0]) - '0') } else { none }
 }
 

@@ -42,6 +42,10 @@ pub fn wording(draft: Draft) -> Text {
     )
   }
 
+  for (rank, mm) in draft.heights.map((rank, mm) => (rank, mm)).sorted() {
+    out.add("Height of importance {rank}: {mm} mm\n")
+  }
+
   out
 }
 
