@@ -219,8 +219,13 @@ fn Dialogue.confirm_spelling(edit self, shop: Painter) -> Text {
   least = shop.least_height
   tallest = cores.compute(() => search.tallest_even_height(brief, line_gap, least)) else fail busy()
   overfull = cores.compute(() => search.overfull_panels(brief, line_gap)) else fail busy()
+  shortages = cores.compute(() => search.shortages(brief, line_gap, tallest)) else fail busy()
   @order.confirm_spelling([])
-  show.no_fit(brief.min_height, tallest, overfull, shop)
+
+  unmet = show.unmet_heights(brief, shortages, shop)
+  fits_anyway = tallest is some(mm) and mm >= brief.min_height
+  if fits_anyway and not unmet.is_empty() { return unmet }
+  unmet + show.no_fit(brief.min_height, tallest, overfull, shop)
 }
 
 fn busy() -> Refusal {

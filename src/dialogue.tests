@@ -746,6 +746,82 @@ test "a set height can fill a roomy panel" {
   expect conversation.lay_out().all(found => found.blocks[2..].all(dish => dish.height == 270))
 }
 
+// Gives these answers at the wording question, and returns why no layout is then offered.
+fn Dialogue.objections(edit self, answers: [Str]) -> List<Text> {
+  expect not @say(answers).starts_with("! ")
+  reply = @say(["done", "yes"])
+  expect asked(reply) == "next" and @order.stage == :choosing([])
+  lines = reply.lines()
+  lines[..lines.size - 1].map(line => copy line)
+}
+
+test "a height that's too tall is named, and stays set until it's changed" {
+  var conversation = after(["rectangle 3m 1m", "50", "done", "10", "1 Bar"])
+  expect conversation.objections(["height 1 950"])
+    == ["! The surface has too little room for its wording with importance 1 at 950 mm."]
+  expect conversation.listed_heights() == ["1: 950 mm"]
+  _ = conversation.say(["change wording", "height 1 600"])
+  expect conversation.lay_out().map(found => size_of(found, 0).0) == [600]
+}
+
+test "only the panel that has too little room for a height is named" {
+  var conversation = side_by_side("2 Open", "1 Bar")
+  expect conversation.objections(["height 2 350"])
+    == ["! Panel small has too little room for its wording with importance 2 at 350 mm."]
+
+  conversation = side_by_side("1 Open", "2 Bar")
+  held_up = "A more important phrase has to be at least as tall."
+  expect conversation.objections(["height 2 350"])
+    == ["! Panel small has too little room for its wording with importance 2 at 350 mm. {held_up}"]
+  expect conversation.objections(["change wording", "height 2 100m"]) == [
+    "! Panel small has too little room for its wording with importance 2 at 100000 mm. {held_up}",
+    "! Panel big has too little room for its wording with importance 2 at 100000 mm.",
+  ]
+}
+
+test "the height that's at fault is named, or both if they only fail together" {
+  var conversation = chop_bar()
+  (name, number, blamed) = each(
+    (950, 100, "importance 1 at 950 mm"),
+    (490, 380, "importance 1 at 490 mm and importance 2 at 380 mm"),
+  )
+  expect conversation.objections(["height 1 {name}", "height 2 {number}"])
+    == ["! The surface has too little room for its wording with {blamed}."]
+}
+
+test "a height has to read from the road, even if the distance is changed afterward" {
+  var conversation = chop_bar()
+  _ = conversation.say(["height 2 80"])
+  expect conversation.lay_out().all(found => size_of(found, 1).0 == 80)
+  expect conversation.objections(["change wording", "change distance", "21"]) == [
+    "! Importance 2 can't be 80 mm high, because that reads from only 20 m. The road needs 84 mm.",
+  ]
+  expect conversation.objections(["change wording", "height 2 14mm", "change distance", "1"])
+    == ["! Importance 2 can't be 14 mm high, because the painter paints no letter under 15 mm."]
+  _ = conversation.say(["change wording", "height 2 15mm"])
+  expect conversation.lay_out().all(found => size_of(found, 1).0 == 15)
+}
+
+test "a lesser phrase can be set as tall as a greater one, but no taller" {
+  var conversation = chop_bar()
+  expect conversation.objections(["height 2 201", "height 1 200"]) == [
+    "! Importance 2 can't be 201 mm high while importance 1 is 200 mm, because a less important phrase is never taller.",
+  ]
+  _ = conversation.say(["change wording", "height 2 200"])
+  expect conversation.lay_out().size == 1
+}
+
+// From 100 m the number needs 400 mm letters, and takes 2904 of the 2900 mm at a height of 389.
+test "when the wording doesn't fit anyway, a height is only blamed if it's at fault too" {
+  var conversation = chop_bar()
+  no_fit =
+    "! The wording doesn't fit in 400 mm letters. It fits in 388 mm letters, which read from 97 m."
+  expect conversation.objections(["change distance", "100", "height 1 500"])
+    == ["! The surface has too little room for its wording with importance 1 at 500 mm.", no_fit]
+  expect conversation.objections(["change wording", "height 1 410"]) == [no_fit]
+  expect asked(conversation.say(["change distance", "97", "yes"])) == "layout"
+}
+
 // ## Any customer
 
 table Move        | line: Str {

@@ -19,6 +19,9 @@ table Style | step: Int | breaks_phrases: Bool {
 // The phrases from `start` up to `end`, which share a panel or a surface that has none.
 data Section { panel: Size, start: Size, end: Size, space: Room? }
 
+// A panel, or a surface that has none, with too little room for the set heights of these ranks.
+pub data Shortage { panel: Size, ranks: List<Rank> }
+
 // Returns a layout in each style that fits, without repeats. It's empty if the wording doesn't fit
 // even with every phrase at its least height, or if a set height is below that.
 pub fn propose(brief: Brief, line_gap: Extent) -> List<Layout> {
@@ -50,15 +53,61 @@ pub fn tallest_even_height(brief: Brief, line_gap: Extent, least: Mm) -> Mm? {
 pub fn overfull_panels(brief: Brief, line_gap: Extent) -> List<Text> {
   if brief.panels.is_empty() { return [] }
   parts = parts_of(brief, :balanced)
-  heights = List.filled(parts.size, brief.min_height)
   var names = List<Text>()
   for section in sections_of(brief) {
-    if section.pack(parts, heights, line_gap) is none {
+    if not section.holds(parts, brief.min_height, Map(), line_gap) {
       names.push(brief.panels[section.panel].name)
     }
   }
 
   names
+}
+
+// Where the set heights leave too little room. Wording that doesn't fit anyway is tried at the
+// height that's `suggested` for it, so that a set height isn't blamed for that.
+pub fn shortages(brief: Brief, line_gap: Extent, suggested: Mm?) -> List<Shortage> {
+  if brief.heights.is_empty() { return [] }
+  parts = parts_of(brief, :balanced)
+  sections_of(brief).filter_map(section => {
+    fits_anyway = section.holds(parts, brief.min_height, Map(), line_gap)
+    least = if fits_anyway {
+      brief.min_height
+    } else {
+      min(brief.min_height, suggested else brief.min_height)
+    }
+
+    ranks = section.blamed_ranks(parts, least, brief.heights, line_gap)
+    if ranks.is_empty() { none } else { Shortage { panel: section.panel, ranks } }
+  })
+}
+
+// The ranks whose set heights don't fit here even alone, or else all that fail to fit together.
+fn Section.blamed_ranks(
+  self,
+  parts: [Part],
+  least: Mm,
+  set: Map<Rank, Mm>,
+  line_gap: Extent,
+) -> List<Rank> {
+  if @holds(parts, least, set, line_gap) { return [] }
+
+  // A height bears on this section if it's the least that one of the phrases here can have.
+  bearing = set.filter((rank, height) => {
+    parts[@start..@end].any(
+      part => part.phrase.rank <= rank and least_height(part.phrase.rank, least, set) == height
+    )
+  })
+
+  alone = bearing.filter(
+    (rank, height) => not @holds(parts, least, Map.of_pairs([(rank, height)]), line_gap)
+  )
+  (if alone.is_empty() { bearing } else { alone }).keys().sorted()
+}
+
+// Whether this section's phrases fit at their least heights.
+fn Section.holds(self, parts: [Part], least: Mm, set: Map<Rank, Mm>, line_gap: Extent) -> Bool {
+  heights = parts.map(part => least_height(part.phrase.rank, least, set))
+  @pack(parts, heights, line_gap) is not none
 }
 
 fn in_style(brief: Brief, sections: [Section], line_gap: Extent, style: Style) -> Layout? {

@@ -6,7 +6,8 @@ import ./layout { Layout }
 import ./length { Mm }
 import ./painter { Painter }
 import ./panel { Panel }
-import ./phrase { Phrase }
+import ./phrase { Phrase, Rank }
+import ./search { Shortage }
 import ./sketch
 
 pub fn surface(draft: Draft) -> Text {
@@ -42,11 +43,13 @@ pub fn wording(draft: Draft) -> Text {
     )
   }
 
-  for (rank, mm) in draft.heights.map((rank, mm) => (rank, mm)).sorted() {
-    out.add("Height of importance {rank}: {mm} mm\n")
-  }
+  for (rank, mm) in in_order(draft.heights) { out.add("Height of importance {rank}: {mm} mm\n") }
 
   out
+}
+
+fn in_order(heights: Map<Rank, Mm>) -> List<(Rank, Mm)> {
+  heights.map((rank, mm) => (rank, mm)).sorted()
 }
 
 // Names a phrase's panel after two spaces, which no wording has.
@@ -97,6 +100,48 @@ pub fn no_fit(min_height: Mm, tallest: Mm?, overfull: [Text], shop: Painter) -> 
     else return "! The wording doesn't fit, even in the painter's smallest letters.{blame}\n"
   reach = shop.reach_in_meters(height)
   "! The wording doesn't fit in {min_height} mm letters. It fits in {height} mm letters, which read from {reach} m.{blame}\n"
+}
+
+// Each reason that a set height can't be given. It's empty if none of them is at fault.
+pub fn unmet_heights(brief: Brief, shortages: [Shortage], shop: Painter) -> Text {
+  var out = ""
+  heights = in_order(brief.heights)
+  for i, (rank, mm) in heights {
+    refused = "! Importance {rank} can't be {mm} mm high"
+    if mm < shop.least_height {
+      out.add("{refused}, because the painter paints no letter under {shop.least_height} mm.\n")
+    } else if mm < brief.min_height {
+      reach = shop.reach_in_meters(mm)
+      out.add(
+        "{refused}, because that reads from only {reach} m. The road needs {brief.min_height} mm.\n"
+      )
+    }
+
+    if heights[..i].min_by(((_, height)) => height) is some((greater, limit)) and mm > limit {
+      out.add(
+        "{refused} while importance {greater} is {limit} mm, because a less important phrase is never taller.\n"
+      )
+    }
+  }
+
+  for shortage in shortages { out.add(too_little_room(brief, shortage)) }
+  out
+}
+
+fn too_little_room(brief: Brief, shortage: Shortage) -> Text {
+  Shortage { panel, ranks } = shortage
+  place = if brief.panels.is_empty() { "The surface" } else { "Panel {brief.panels[panel].name}" }
+  asked = in_order(brief.heights)
+    .filter(((rank, _)) => ranks.has(rank))
+    .map(((rank, mm)) => "importance {rank} at {mm} mm")
+  holds_up_another = brief.phrases.any(phrase => {
+    phrase.panel == panel
+      and not brief.heights.has(phrase.rank)
+      and ranks.any(rank => phrase.rank < rank)
+  })
+
+  why = if holds_up_another { " A more important phrase has to be at least as tall." } else { "" }
+  "! {place} has too little room for its wording with {asked.join(" and ")}.{why}\n"
 }
 
 pub fn price(confirmed: Layout, rates: Rates) -> Text {
