@@ -19,6 +19,7 @@ pub data Request {
   meters: Int,
   phrases: List<Wording>,
   panels: Map<Text, Rect> = Map(),
+  heights: Map<Int, Int> = Map(),  // by importance
 }
 
 const parts: List<Text> = [
@@ -111,6 +112,18 @@ pub fn in_some_panels(edit rng: Rng, take request: Request) -> Request {
   request
 }
 
+// Sets the heights of some importances. A few are too short, too tall or out of order.
+pub fn with_some_heights(edit rng: Rng, take request: Request) -> Request {
+  request.meters = between(edit rng, 1, 6)
+  for i, phrase in request.phrases {
+    if i > 0 and rng.below(2) == 0 { continue }
+    most = min(request.width, request.height) / [4, 12, 12, 24][rng.below(4)]
+    request.heights[phrase.rank] = 1 + most * (10 - phrase.rank) / 9 + rng.below(30)
+  }
+
+  request
+}
+
 // What the customer types, up to the question about the spelling.
 pub fn answers(request: Request) -> List<Text> {
   surface = samples.surface_of(request.shape, request.width, request.height)
@@ -123,6 +136,7 @@ pub fn answers(request: Request) -> List<Text> {
 
   typed += ["done", "{request.meters}"]
   typed += request.phrases.map(phrase => "{phrase.rank} {phrase.parts.join(" ")}")
+  typed += request.heights.map((rank, mm) => "height {rank} {mm}mm")
   typed.push("done")
   if request.panels.is_empty() { return typed }
 

@@ -21,6 +21,14 @@ test "so do those of an order in panels" (seed: u64) {
   _ = check_order(seed, has_panels: true)
 }
 
+test "so do those of an order with set heights, or else it's told why not" (
+  seed: u64,
+  has_panels: Bool,
+) {
+  set_time_limit(120s)
+  _ = check_order(seed, has_panels, has_heights: true)
+}
+
 test "the made-up orders are varied enough to show something" {
   set_time_limit(120s)
   var orders = List<List<List<Ruled>>>()
@@ -37,6 +45,13 @@ test "so are those in panels" {
     .filter_map(found => copy try found.first())
   expect signs.size >= 12
   expect signs.count(sign => sign.any(line => line.panel != sign[0].panel)) >= 5
+}
+
+test "so are those with set heights" {
+  set_time_limit(120s)
+  orders = List.filled_by(30, seed => check_order(u64(seed), seed % 2 == 0, has_heights: true))
+  expect 10 <= orders.count(signs => not signs.is_empty()) <= 25
+  expect orders.count(signs => signs.size > 1) >= 5
 }
 
 test "a customer who takes the distance that's suggested is offered a layout" (
@@ -60,10 +75,15 @@ fn some_request(edit rng: random.Rng, has_panels: Bool) -> Request {
 }
 
 // Confirms each layout that's offered in turn, and returns what was chalked for it.
-fn check_order(seed: u64, has_panels: Bool = false) -> List<List<Ruled>> {
+fn check_order(
+  seed: u64,
+  has_panels: Bool = false,
+  has_heights: Bool = false,
+) -> List<List<Ruled>> {
   var rng = random.new(seed)
   shop = customers.some_painter(edit rng)
-  request = some_request(edit rng, has_panels)
+  var request = some_request(edit rng, has_panels)
+  if has_heights { request = customers.with_some_heights(edit rng, request) }
   var conversation = Dialogue.new(), spelling = ""
   for answer in customers.answers(request) {
     spelling = conversation.reply_to(answer, shop)
@@ -75,7 +95,11 @@ fn check_order(seed: u64, has_panels: Bool = false) -> List<List<Ruled>> {
 
   offer = conversation.reply_to("yes", shop)
   count = offer.lines().count(line => line.starts_with("Layout "))
-  expect (count == 0) == offer.starts_with("! The wording doesn't fit")
+  if count == 0 and not offer.starts_with("! The wording doesn't fit") {
+    check_objection(offer, request, shop)
+  }
+
+  expect (count == 0) == offer.starts_with("! ")
   List.filled_by(count, i => {
     var chosen = copy conversation
     reply = chosen.reply_to("{i + 1}", shop)
@@ -86,6 +110,20 @@ fn check_order(seed: u64, has_panels: Bool = false) -> List<List<Ruled>> {
     expect chosen.reply_to("show", shop).ends_with(reply)
     sign
   })
+}
+
+// A set height is named, along with each that's unreadable or above a more important one.
+fn check_objection(reply: Str, request: Request, shop: Painter) {
+  expect request.heights.any((rank, mm) => {
+    reply.contains("! Importance {rank} can't be {mm} mm")
+      or reply.contains("importance {rank} at {mm} mm")
+  })
+
+  for rank, mm in request.heights {
+    is_unreadable = mm < max(request.meters * shop.mm_per_meter, shop.least_height)
+    upstages = request.heights.any((other, height) => other < rank and height < mm)
+    expect reply.contains("! Importance {rank} can't be {mm} mm") == (is_unreadable or upstages)
+  }
 }
 
 fn painted(typed: Str) -> Text { unicode.nfc(unicode.upper(typed)) }
@@ -141,6 +179,7 @@ fn check_rules(sign: [Ruled], request: Request, shop: Painter) {
     expect block.all(line => line.height == block[0].height)
     expect block.all(line => line.panel == request.phrases[i].panel)
     expect block[0].height >= max(request.meters * shop.mm_per_meter, shop.least_height)
+    if request.heights.get(request.phrases[i].rank) is some(mm) { expect block[0].height == mm }
     for j, other in blocks {
       if request.phrases[i].rank >= request.phrases[j].rank {
         expect block[0].height <= other[0].height

@@ -160,6 +160,30 @@ test "lesser phrases in other panels make no phrase smaller" (sides: [Side; 6]) 
   expect all[..1] == heights_in_panels(panels, ["1 CHOP BAR"])
 }
 
+// None of these letters overlap, so whatever fits at one height also fits at a lower one.
+test "any heights of a layout can be set, and the name is then as large as it can be" (
+  shape: Shape,
+  w: Side,
+  h: Side,
+  are_set: [Bool; 4],
+) {
+  set_time_limit(120s)
+  phrases = ["3 GOD IS ABLE", "1 CHOP BAR", "4 FUFU", "2 024 412 3456"]
+  var brief = Brief { ..samples.brief_of(surface_of(shape, w, h), 20, [], phrases), min_height: 15 }
+  usual = copy propose(brief, 200).last() else return
+  for i, rank in brief.phrases.map(phrase => phrase.rank) {
+    if are_set[i] { brief.heights[rank] = usual.blocks[i].height }
+  }
+
+  layouts = propose(brief, 200)
+  expect not layouts.is_empty() and layouts.all(found => rules.hold(brief, found))
+  if brief.heights.has(1) { return }
+
+  for i, block in layouts[0].blocks { brief.heights[brief.phrases[i].rank] = block.height }
+  brief.heights[1] = Mm(layouts[0].blocks[1].height + 1)
+  expect propose(brief, 200).is_empty()
+}
+
 // How far apart the two are, across or down. It's negative if they overlap.
 fn distance(rect: Rect, obstacle: Obstacle) -> Int {
   across = max(obstacle.left - rect.right, rect.left - obstacle.left - obstacle.width)
