@@ -148,6 +148,12 @@ pub fn Draft.replace_phrase(edit self, number: Str, take phrase: Phrase) {
 // With no height, the search chooses one again. Whether a height can be given depends on the other
 // answers, which may still change, so that's left until the sign is laid out.
 pub fn Draft.set_height(edit self, rank: Rank, height: Mm?) {
+  claim succeeds == @phrases.any(phrase => phrase.rank == rank)
+  claim every other: Rank {
+    @heights.get(other)
+      == if succeeds and other == rank { height } else { (old @heights).get(other) }
+  }
+
   if not has_rank(@phrases, rank) { fail Refusal("No phrase has importance {rank}.") }
   if height is some(mm) { @heights[rank] = mm } else { _ = @heights.swap_remove(rank) }
 }

@@ -6,7 +6,7 @@ import ./geometry { Edge, Rect }
 import ./layout { Block, Line, Mark }
 import ./obstacle { Obstacle }
 import ./outline { Outline }
-import ./phrase { Phrase }
+import ./phrase { Phrase, Rank }
 import ./road { Road }
 
 // Every letter of the phrase is on some line. Only a space may be left out.
@@ -190,6 +190,24 @@ pub spec fn misplaces_no_phrase(draft: Draft) -> Bool {
     phrase.panel < max(draft.panels.size, 1)
       and every j in 0..i { draft.phrases[j].panel <= phrase.panel }
   }
+}
+
+// No height outlives the last phrase of its importance, to surprise a later one.
+pub spec fn strands_no_height(draft: Draft) -> Bool {
+  every rank: Rank {
+    not draft.heights.has(rank) or is_in_use(rank, draft.phrases)
+  }
+}
+
+// Each importance that a phrase has is set as it was before, or is still left to the search.
+pub spec fn keeps_heights(draft: Draft, before: Draft) -> Bool {
+  every phrase in draft.phrases {
+    draft.heights.get(phrase.rank) == before.heights.get(phrase.rank)
+  }
+}
+
+spec fn is_in_use(rank: Rank, phrases: [Phrase]) -> Bool {
+  any phrase in phrases { phrase.rank == rank }
 }
 
 // The phrases are the same but for their panels.
