@@ -22,9 +22,11 @@ fn main() {
 
   for surface in ["rectangle 100m 100m", "oval 100m 100m", "arch 100m 100m 49999", comb()] {
     for panels in ["", most_panels()] {
-      started = Clock.monotonic()
-      check_order(port, largest_order(surface) + panels, letters: 20 * 100)
-      Console.print("the largest order took {Clock.monotonic() - started}")
+      for heights in ["", some_heights()] {
+        started = Clock.monotonic()
+        check_order(port, largest_order(surface) + panels + heights, letters: 20 * 100)
+        Console.print("the largest order took {Clock.monotonic() - started}")
+      }
     }
   }
 
@@ -55,6 +57,14 @@ fn most_panels() -> Text {
     answers.add("{name} 0 {12_500 * i} 100m 12500\nput {2 * i + 1} {name}\n")
   }
 
+  answers + "done\n"
+}
+
+// Each set height leads a search of the lesser importances, so these make for the most searches.
+// They're small because the comb's last panel has only the tips of its teeth.
+fn some_heights() -> Text {
+  var answers = "change wording\n"
+  for rank in 2..=5 { answers.add("height {rank} {34 - 2 * rank}\n") }
   answers + "done\n"
 }
 
