@@ -39,9 +39,20 @@ After `yes` come the layouts, and after `1` the marks and the price. In part:
     Labor: 2 h 32 min for 17 letters: GHS 88.67
     Total: GHS 126.67
 
-Lengths are in millimeters unless they end in `cm`, `m`, `in` or `ft`, and positions are from the left and the top. A rise, a corner's X or Y, or an obstacle's or a panel's measurement from 1 to 19 is refused without a unit, so write `2m` or `12mm`. A 0 needs none, and a bare 20 or more is millimeters. At any time you can type `help`, `show`, `letters`, `change TOPIC`, `new` or `quit`. In a list, `remove 2` takes out an item, and `replace 2 1 New words` corrects a phrase.
+Lengths are in millimeters unless they end in `cm`, `m`, `in` or `ft`, and positions are from the left and the top. A rise, a corner's X or Y, a letter height, or an obstacle's or a panel's measurement from 1 to 19 is refused without a unit, so write `2m` or `12mm`. A 0 needs none, and a bare 20 or more is millimeters. At any time you can type `help`, `show`, `letters`, `change TOPIC`, `new` or `quit`. In a list, `remove 2` takes out an item, and `replace 2 1 New words` corrects a phrase.
 
 An order may have sides of up to 100 m, 100 corners, 50 obstacles, 8 panels, and 20 phrases of 200 letters each.
+
+## Letter heights
+The program chooses each height unless you set it. At the wording question, `height 2 150` makes the capitals of every phrase of importance 2 exactly 150 mm high, in every layout and panel. Giving it again replaces it, as in `height 2 6in`, and `height 2 auto` hands it back. A height of 0 is refused, and so is an importance that no phrase has.
+
+- The height belongs to the importance. A phrase that's added or replaced with that importance gets it too, and it's forgotten once no phrase has that importance.
+- The list of phrases and `show` give each one, as in `Height of importance 2: 150 mm`.
+- The line breaks and the other heights are still chosen for you. More important phrases are at least as tall as a set height, and lesser ones are no taller.
+
+A set height is never changed to make it fit. After `yes`, no layout is offered if a height is too small for the road or the painter, is above one that's set for a greater importance, or leaves too little room. Each reason has a line, and `change wording` takes you back to the heights:
+
+    ! Panel small has too little room for its wording with importance 2 at 350 mm.
 
 ## Panels
 Panels say which words go where, as on a shop front with a board over its shutter and a pier on each side. They're only asked about after `change panels`. This puts phrases 1 and 2 on the board, 3 to 7 on the left and the rest on the right:
@@ -99,6 +110,7 @@ Widths, rises, drops and gaps are in thousandths of a capital's height.
 - every letter is inside the outline, and none comes within the margin of an obstacle or an edge
 - each letter stands on its baseline at its phrase's height, with its own width, accent, tail and gap
 - no letter is taller than any letter of a more important phrase, leaving aside accents and tails, and phrases of equal importance have one height, whichever panels they're in
+- if a height is set for a phrase's importance, every letter of the phrase has exactly that height, leaving aside accents and tails
 - every letter has `mm_per_meter` of height for each meter to the road, even without its accent or tail
 - no line begins inside a telephone number that's written with spaces, dashes, dots, colons, stars, bullets, brackets or a plus, counting a run of Os that touches a digit as zeros. Digits are parted at a slash only if it has at least nine on each side, and those after it begin with 0 or a plus
 
@@ -110,14 +122,16 @@ Those proofs start from the answers once they've been read, and stop at each let
 - No answer leaves an obstacle that starts beyond the surface's width or height.
 - No answer leaves a panel beyond the surface's width or height, out of reading order or with another's name. None leaves a phrase without a panel, if there are any, or in an earlier panel than a phrase before it.
 - A `put` that's accepted moves its phrase to the panel that's named, and moves only those others that have to follow it. Giving a panel again keeps every panel's place, and removing one leaves the other panels their phrases.
+- Once a `height` has been read, it's accepted just if a phrase has that importance, and it sets or hands back that importance's height alone. No other answer to a question changes the height of an importance that a phrase still has, and none leaves a height for an importance that no phrase has.
 - The area to paint is each letter's `ink` share of its rectangle, with any accent or tail. It's never short, and is over by less than a square millimeter for each letter.
 - The milliliters and the tins that are worked out for an area cover every coat of it, and one fewer of either wouldn't.
 - The time is the setup, the minutes for each letter and the filling of every coat, rounded up to a minute. The total is the tins plus that time at the hourly price, and more work never costs less.
 
 **Only tested.**
-- Reading the answers: splitting a line into words, reading lengths, asking for a missing unit, turning a shape into edges that lie inside its curve, and finding each letter and its gap in the painter's file.
+- Reading the answers: splitting a line into words, telling which command it is, reading lengths and `height`, asking for a missing unit, turning a shape into edges that lie inside its curve, and finding each letter and its gap in the painter's file.
 - That a good panel or `put` is accepted, which panel gets a new or replaced phrase or those of a removed panel, and which panels are named as too full.
+- That the other phrases are made large around a set height, and which heights and panels are named when one can't be given.
 - That such a slash is really between two numbers, and not inside one of several. The ways to write a number that can still be broken are listed above.
 - That a layout is found when one fits, within the limits in NOTES.md, and that the check accepts a good one. That lines are centered, and that a cramped panel holds down no more important phrase.
-- All that's printed, and passing the area on to the price. src/printed.tests takes generated painters and orders, with panels and without, through the dialogue, and reads the table of marks back for each layout on offer. The table has to keep the rules for what the customer typed, and agree with the sketch and the summary that had its number, and with the price.
-- test/run.stet runs the largest orders, with panels and without, and 100 customers at once, through the built server.
+- All that's printed, and passing the area on to the price. src/printed.tests takes generated painters and orders, with and without panels and set heights, through the dialogue, and reads the table of marks back for each layout on offer. The table has to keep the rules for what the customer typed, and agree with the sketch and the summary that had its number, and with the price.
+- test/run.stet runs the largest orders, with and without panels and set heights, and 100 customers at once, through the built server.

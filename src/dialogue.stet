@@ -37,6 +37,9 @@ const help: Text = """
     letters         to see which letters the painter has
     new             to start another sign
     quit
+  Letter heights are chosen for you. To set one yourself, at the wording question type:
+    height IMPORTANCE LENGTH    for the capitals of every phrase of that importance: height 2 6in
+    height IMPORTANCE auto      to have it chosen for you again
   To say which words go where, as on a shop front's board and piers, type change panels. Then:
     NAME LEFT TOP WIDTH HEIGHT    adds a panel, or changes the one that has that name
     put NUMBER NAME               moves a phrase there, with any later ones in earlier panels

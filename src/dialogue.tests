@@ -632,6 +632,11 @@ fn Dialogue.listed_heights(edit self) -> List<Text> {
   @say(["show"]).lines().filter_map(line => copy try line.strip_prefix("Height of importance "))
 }
 
+test "the help explains heights" {
+  reply = after([]).reply_to("help", samples.shop())
+  expect reply.contains("height IMPORTANCE LENGTH") and reply.contains("height IMPORTANCE auto")
+}
+
 test "a set height is listed and is in every layout, and the name is still made large" {
   var conversation = chop_bar()
   expect conversation.say(["height 2 100"])
