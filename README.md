@@ -102,36 +102,41 @@ painter.json is a sample with made-up measurements and rates, for a painter to r
 Widths, rises, drops and gaps are in thousandths of a capital's height.
 
 ## What's proved, checked and tested
-**Checked on every order.** The search for a layout isn't proved. Each layout that it proposes goes through src/rules.stet, and one that failed would end the connection before it was shown. It's proved that an order holds no layout that hasn't passed for its current answers, and that in a layout which passes:
+The proofs are about the answers that the order holds, as `show` lists them. It's only tested that those are the answers that were typed, and that the printed marks and price are the ones that were worked out. So read back the obstacles, the wording and any set heights before you confirm.
+
+**Checked on every order.** The search for a layout isn't proved. Instead, src/rules.stet checks each layout that it finds, and one that failed would end the connection before it was shown. It's proved that every layout on offer has passed that check for the order's current answers, and that in a layout which passes:
 - each phrase has all of its letters, in order, and no others
-- letters run from left to right, and each line is wholly below all that come before it in its panel, or on a surface that has none
-- the phrases never go back to an earlier panel, and each line is wholly below or to the right of each line in an earlier one
+- letters run from left to right, and lines from top to bottom in each panel, or on the whole surface if it has none
+- the wording goes through the panels in order, and each line is wholly below or to the right of the lines in earlier panels
 - every letter is in its phrase's panel, and keeps the margin from that panel's edges
 - every letter is inside the outline, and none comes within the margin of an obstacle or an edge
 - each letter stands on its baseline at its phrase's height, with its own width, accent, tail and gap
 - no letter is taller than any letter of a more important phrase, leaving aside accents and tails, and phrases of equal importance have one height, whichever panels they're in
 - if a height is set for a phrase's importance, every letter of the phrase has exactly that height, leaving aside accents and tails
 - every letter has `mm_per_meter` of height for each meter to the road, even without its accent or tail
-- no line begins inside a telephone number that's written with spaces, dashes, dots, colons, stars, bullets, brackets or a plus, counting a run of Os that touches a digit as zeros. Digits are parted at a slash only if it has at least nine on each side, and those after it begin with 0 or a plus
+- a telephone number isn't broken at a space, dash, dot, colon, star, bullet, bracket or plus. Os that touch a digit count as zeros
+- digits are parted at a slash only if there are at least nine on each side, and those after it begin with 0 or a plus
 
-Those proofs start from the answers once they've been read, and stop at each letter's rectangle, before it's printed. src/harm.stet states them.
+src/harm.stet states these rules.
 
 **Proved.**
 - Chalk marks and a price are only worked out for the confirmed layout, which was one of those on offer. Only the word `yes` confirms the spelling, and only its own number confirms a layout. Changing an answer takes back both confirmations.
 - A phrase is only accepted if its first word is a single digit, and that digit is its importance.
 - No answer leaves an obstacle that starts beyond the surface's width or height.
-- No answer leaves a panel beyond the surface's width or height, out of reading order or with another's name. None leaves a phrase without a panel, if there are any, or in an earlier panel than a phrase before it.
+- No answer leaves a panel beyond the surface's width or height, out of reading order or with another's name. If there are panels, every phrase is in one, and never in an earlier panel than a phrase before it.
 - A `put` that's accepted moves its phrase to the panel that's named, and moves only those others that have to follow it. Giving a panel again keeps every panel's place, and removing one leaves the other panels their phrases.
-- Once a `height` has been read, it's accepted just if a phrase has that importance, and it sets or hands back that importance's height alone. No other answer to a question changes the height of an importance that a phrase still has, and none leaves a height for an importance that no phrase has.
+- Setting a height, or handing it back with `auto`, works if a phrase has that importance, and is refused if none has. It changes no other importance's height.
+- A set height stays as long as some phrase has its importance, and no longer. Until then, no answer to a question but `height` changes it.
 - The area to paint is each letter's `ink` share of its rectangle, with any accent or tail. It's never short, and is over by less than a square millimeter for each letter.
 - The milliliters and the tins that are worked out for an area cover every coat of it, and one fewer of either wouldn't.
 - The time is the setup, the minutes for each letter and the filling of every coat, rounded up to a minute. The total is the tins plus that time at the hourly price, and more work never costs less.
 
 **Only tested.**
 - Reading the answers: splitting a line into words, telling which command it is, reading lengths and `height`, asking for a missing unit, turning a shape into edges that lie inside its curve, and finding each letter and its gap in the painter's file.
+- Keeping the answers: that each one goes into the order as it was read and stays there, that `remove` and `replace` take just the obstacle or phrase that's named, and that a refused answer changes nothing.
 - That a good panel or `put` is accepted, which panel gets a new or replaced phrase or those of a removed panel, and which panels are named as too full.
 - That the other phrases are made large around a set height, and which heights and panels are named when one can't be given.
-- That such a slash is really between two numbers, and not inside one of several. The ways to write a number that can still be broken are listed above.
+- That a slash where digits are parted is really between two numbers, and not inside one of several. The ways to write a number that can still be broken are listed above.
 - That a layout is found when one fits, within the limits in NOTES.md, and that the check accepts a good one. That lines are centered, and that a cramped panel holds down no more important phrase.
 - All that's printed, and passing the area on to the price. src/printed.tests takes generated painters and orders, with and without panels and set heights, through the dialogue, and reads the table of marks back for each layout on offer. The table has to keep the rules for what the customer typed, and agree with the sketch and the summary that had its number, and with the price.
 - test/run.stet runs the largest orders, with and without panels and set heights, and 100 customers at once, through the built server.
