@@ -20,7 +20,7 @@ README.md or NOTES.md names each of these, and each was seen. First is the one t
    - `rectangle 5m 3m; 50; shutter 0 800 5000 2200; done; 20; 1 Bar; height 1 700; done; yes` is refused, though there are exactly 700 mm between the margins above the shutter. The most that it takes is 696. With the panel `top 0 0 5000 800`, it takes 700.
    - A menu of 12 one-word phrases with `height 1 6in` and a margin of 50 needs a wall 2,298 mm high. It's refused on `rectangle 2000 2360`, which has 62 mm to spare.
    - Every line also leaves room for its phrase's tails, so `rectangle 500 400; 20; done; 25; 1 Best Quay Fish; height 1 100; done; yes` is refused too.
-2. **Inches without a unit can put letters on a shutter.** `rectangle 3m 1m; 50; shutter 80 20 36 20; done; 20; 1 Chop Bar; 2 024 412 3456; done; yes; 1` chalks A and R where a shutter of those inches would be. Likewise a margin of `2` puts letters 3 mm from the edge. The only warning is that the answer is shown back in millimeters.
+2. **Inches without a unit can put letters on a shutter.** `rectangle 3m 1m; 50; shutter 80 20 36 20; done; 20; 1 Chop Bar; 2 024 412 3456; done; yes; 1` chalks the last three digits where a shutter of those inches would be. Likewise a margin of `2` puts letters 3 mm from the edge. The only warning is that the answer is shown back in millimeters.
 3. **Words in neighboring panels can run together.** `rectangle 3m 1m; 0; done; 10; change panels; a 0 0 1500 1000; b 1500 0 1500 1000; done; 1 0244123456; 1 0208112233; put 2 b; done; yes; 1` leaves 41 mm between the numbers, and 27 between their digits, so they read as one number of 20 digits. With a margin of 10, FUFU and RICE in two 1 m panels are 82 mm apart, which is about half of a space between words.
 4. **Some telephone numbers are still broken.** After `rectangle 1m 2m; 50; done; 5`, layout 1 breaks these at the bar: `+233 (O) | 24 412 3456`, `024 | I12 3456`, `024 # | 412 3456`, `024, | 412, | 3456` and `06:00-9:30 054 / | 012 3456 - 020 811 2233`. And `1 202 555 0143`, typed with no importance, loses its 1. An earlier ticket accepted these limits.
 5. **An order is lost with its connection,** as when the server is restarted. An earlier ticket accepted this for now.
