@@ -102,7 +102,7 @@ painter.json is a sample with made-up measurements and rates, for a painter to r
 Widths, rises, drops and gaps are in thousandths of a capital's height.
 
 ## What's proved, checked and tested
-The proofs are about the answers that the order holds, as `show` lists them. It's only tested that those are the answers that were typed, and that the printed marks and price are the ones that were worked out. So read back the obstacles, the wording and any set heights before you confirm.
+The proofs start from the answers that the order holds, and stop before anything is printed. What comes before and after is listed under "Only tested".
 
 **Checked on every order.** The search for a layout isn't proved. Instead, src/rules.stet checks each layout that it finds, and one that failed would end the connection before it was shown. It's proved that every layout on offer has passed that check for the order's current answers, and that in a layout which passes:
 - each phrase has all of its letters, in order, and no others
@@ -114,7 +114,7 @@ The proofs are about the answers that the order holds, as `show` lists them. It'
 - no letter is taller than any letter of a more important phrase, leaving aside accents and tails, and phrases of equal importance have one height, whichever panels they're in
 - if a height is set for a phrase's importance, every letter of the phrase has exactly that height, leaving aside accents and tails
 - every letter has `mm_per_meter` of height for each meter to the road, even without its accent or tail
-- a telephone number isn't broken at a space, dash, dot, colon, star, bullet, bracket or plus. Os that touch a digit count as zeros
+- a telephone number stays on one line if it has only spaces, dashes, dots, colons, stars, bullets, brackets or a plus between its digits. Os that touch a digit count as zeros
 - digits are parted at a slash only if there are at least nine on each side, and those after it begin with 0 or a plus
 
 src/harm.stet states these rules.
