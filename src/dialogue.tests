@@ -309,6 +309,23 @@ test "a line may still end at a star between words, before a number, and after a
     == [["024 412 3456,", "020 811 2233"], ["024 412 3456, 020 811 2233"]]
 }
 
+// The spelling step and the layouts, on a tall board, from a painter who has every bracket.
+fn with_brackets(wording: Str) -> (Text, Text) {
+  shop = samples.shop_with_brackets()
+  var conversation = after(["rectangle 1m 2m", "50", "done", "5"])
+  _ = conversation.reply_to("1 {wording}", shop)
+  (conversation.reply_to("done", shop), conversation.reply_to("yes", shop))
+}
+
+test "a number with square or curly brackets stays on one line" {
+  number = each("[024] 412 3456", "\{024} 412 3456", "+233 [0] 24 412 3456")
+  (spelling, offer) = with_brackets(number)
+  expect spelling.contains("\nThis stays on one line: {number}\n")
+  expect offer.starts_with("Layout 1\n") and offer.count("\n  {number}  (") == offer.count("Layout")
+}
+
+expect with_brackets("[Chop] [Bar]").1.contains("\n  [CHOP] | [BAR]  (")
+
 // ## Panels
 
 // A shop front with a board over its shutter and a pier on each side, at the panels question.

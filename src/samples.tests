@@ -1,5 +1,6 @@
 // Values that several modules' tests share.
 import json
+import ./alphabet { Glyph }
 import ./brief { Brief }
 import ./length { Mm }
 import ./obstacle
@@ -11,6 +12,16 @@ import ./phrase
 pub const painter_file: [u8] = embed "../painter.json"
 
 pub fn shop() -> Painter { json.decode_strict<Painter>(painter_file) }
+
+// The sample painter, with square and curly brackets as well as round ones.
+pub fn shop_with_brackets() -> Painter {
+  var made = shop()
+  for bracket in ["[", "]", "\{", "}"] {
+    made.alphabet.letters[bracket] = Glyph { width: 260, drop: 120, ink: 52 }
+  }
+
+  made
+}
 
 // Builds a brief from answers as a customer would type them.
 pub fn brief_of(surface: Str, margin: Mm, obstacles: [Str], phrases: [Str]) -> Brief {
