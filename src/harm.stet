@@ -125,8 +125,8 @@ pub spec fn is_number(letters: [Letter], first: Int, last: Int) -> Bool {
 // These letters are digits and what people write around digits, with any slashes.
 pub spec fn looks_like_number(letters: [Letter], first: Int, last: Int) -> Bool {
   0 <= first <= last < letters.size
-    and (is_numeral(letters[first].text) or letters[first].text is "+" | "(")
-    and (is_numeral(letters[last].text) or letters[last].text == ")")
+    and (is_numeral(letters[first].text) or letters[first].text is "+" | "(" | "[" | "\{")
+    and (is_numeral(letters[last].text) or letters[last].text is ")" | "]" | "}")
     and every at in first..=last { goes_in_number(letters[at].text) or letters[at].text == "/" }
 }
 
@@ -151,7 +151,8 @@ pub spec fn digits_in(letters: [Letter]) -> Int { letters.count(letter => is_num
 
 spec fn goes_in_number(text: Str) -> Bool {
   is_numeral(text)
-    or text is " " | "." | "(" | ")" | "+" | "-" | "–" | "—"
+    or text is "(" | ")" | "[" | "]" | "\{" | "}"
+    or text is " " | "." | "+" | "-" | "–" | "—"
     or text is "\u{2010}" | "\u{2011}" | "\u{2012}" | "\u{2015}" | "\u{2212}"
     or text is ":" | "*" | "★" | "☆" | "•" | "·" | "∙" | "●" | "◦" | "‣" | "⁃"
 }

@@ -1,7 +1,9 @@
 import random { Rng }
 import ./samples
 
-fn typed(answer: Str) -> Phrase { read(answer.words().list(), samples.shop().alphabet) }
+fn typed(answer: Str) -> Phrase {
+  read(answer.words().list(), samples.shop_with_brackets().alphabet)
+}
 
 // Shows each place where a line may end as a bar.
 fn breaks_in(wording: Str) -> Text {
@@ -169,6 +171,20 @@ test "typing an O for a 0 doesn't change where a line may end" (seed: u64) {
   mistyped = with_some_os(edit rng, wording)
   expect breaks_in(mistyped).replace("O", "0") == breaks_in(wording).replace("O", "0")
   expect breaks_in(mistyped).replace("|", " ") == mistyped
+}
+
+test "the kind of bracket doesn't change where a line may end" (seed: u64) {
+  var rng = random.new(seed), round = "", mixed = ""
+  (_, wording) = some_wording(edit rng)
+  for word in wording.words().list().first_items(14) {  // More might be too long for a phrase.
+    written = pick(edit rng, ["_", "_", "(_)", "( _ )", "(_", "_ )"]).replace("_", word)
+    (open, close) = (pick(edit rng, ["(", "[", "\{"]), pick(edit rng, [")", "]", "}"]))
+    round += " {written}"
+    mixed += " {written.replace("(", open).replace(")", close)}"
+  }
+
+  opened = breaks_in(mixed).replace("[", "(").replace("\{", "(")
+  expect opened.replace("]", ")").replace("}", ")") == breaks_in(round)
 }
 
 test "a line may end at each slash in a list of numbers" (seed: u64) {
