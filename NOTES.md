@@ -37,7 +37,7 @@ None.
 - A curve is followed by straight edges just inside it. They never stray more than half a millimeter outside.
 - The search cuts the height of each panel, or of a surface that has none, into at most 400 rows, and rounds each line and gap up to whole rows. So wording that only just fits may be said not to: ten lines on a 3 m wall get 240 mm letters, where 250 would fit.
 - A telephone number is any digits that have only spaces, dashes of any length, dots, colons, stars, bullets, brackets or a plus between them. So dates and the like may be kept on one line too.
-- A star is any of `*★☆`, and a bullet any of `•·∙●◦‣⁃`, if the painter has it.
+- A bracket is any of `()[]{}`, and needn't be one of a pair. A star is any of `*★☆`, and a bullet any of `•·∙●◦‣⁃`, if the painter has it.
 - An O that counts as a zero may be a capital or a small o, and counts in the rule for slashes too.
 - A slash is part of a number, unless it has at least nine digits on each side, and a new number begins after it. A plus always begins one. A 0 does if the digits before it are whole Ghanaian numbers, with none left over.
 - Two telephone numbers with only a space, a dash, a star or the like between them stay on one line. A word between them lets them part, as a comma does. So does a slash, as defined above, but not in `SINCE 1998 - 024 412 3456 / 020 811 2233`, where the year spoils the count.

@@ -75,7 +75,7 @@ Each panel's phrases run from top to bottom, centered in the room that they have
 Wherever the phrases are listed, each is followed by its panel, as in `[panel left]`. The sketch shows level lines side by side. The chalk sheet has a heading such as `Panel: left` before each lettered panel's lines, and positions are still from the surface's left and top. There's one price for the whole sign.
 
 ## Telephone numbers
-Digits stay on one line if they have only spaces, dashes, dots, colons, stars, bullets, brackets or a plus between them. So do those around a slash, unless it seems to stand between two whole numbers. A run of the letter O that touches a digit counts as zeros, as in `O2O 811 2233`, and is still painted as it was typed. Before the spelling is confirmed, the customer is told what will stay on one line.
+Digits stay on one line if they have only spaces, dashes, dots, colons, stars, bullets, brackets or a plus between them. So do those around a slash, unless it seems to stand between two whole numbers. Round, square and curly brackets all count alike, if the painter has them, as in `(024)`, `[024]` and `{024}`. A run of the letter O that touches a digit counts as zeros, as in `O2O 811 2233`, and is still painted as it was typed. Before the spelling is confirmed, the customer is told what will stay on one line.
 
 A comma lets two numbers part, as in `024 412 3456, 020 811 2233`.
 
@@ -114,7 +114,7 @@ The proofs start from the answers that the order holds, and stop before anything
 - no letter is taller than any letter of a more important phrase, leaving aside accents and tails, and phrases of equal importance have one height, whichever panels they're in
 - if a height is set for a phrase's importance, every letter of the phrase has exactly that height, leaving aside accents and tails
 - every letter has `mm_per_meter` of height for each meter to the road, even without its accent or tail
-- a telephone number stays on one line if it has only spaces, dashes, dots, colons, stars, bullets, brackets or a plus between its digits. Os that touch a digit count as zeros
+- a telephone number stays on one line if it has only spaces, dashes, dots, colons, stars, bullets, a plus, or round, square or curly brackets between its digits. An opening bracket of any of those kinds before it stays with it, as does a closing one after it. Os that touch a digit count as zeros
 - digits are parted at a slash only if there are at least nine on each side, and those after it begin with 0 or a plus
 
 src/harm.stet states these rules.

@@ -51,8 +51,8 @@ pub fn is_inside_number(letters: [Letter], at: Size) -> Bool {
   while start > 0 and continues_number(letters, start - 1) { start -= 1 }
   while end < letters.size and continues_number(letters, end) { end += 1 }
 
-  letters[start..at].any(letter => is_digit(letter) or letter.text is "+" | "(")
-    and letters[at..end].any(letter => is_digit(letter) or letter.text == ")")
+  letters[start..at].any(letter => is_digit(letter) or letter.text == "+" or is_opening(letter))
+    and letters[at..end].any(letter => is_digit(letter) or is_closing(letter))
 }
 
 fn continues_number(letters: [Letter], at: Size) -> Bool {
@@ -117,8 +117,14 @@ fn is_number_part(letter: Letter) -> Bool {
   is_digit(letter)
     or is_dash(letter)
     or is_star_or_bullet(letter)
-    or letter.text is " " | "." | ":" | "(" | ")" | "+"
+    or is_opening(letter)
+    or is_closing(letter)
+    or letter.text is " " | "." | ":" | "+"
 }
+
+fn is_opening(letter: Letter) -> Bool { letter.text is "(" | "[" | "\{" }
+
+fn is_closing(letter: Letter) -> Bool { letter.text is ")" | "]" | "}" }
 
 // A painter's file may have any of Unicode's hyphens and dashes, or its minus sign.
 fn is_dash(letter: Letter) -> Bool {
