@@ -844,6 +844,52 @@ test "when the wording doesn't fit anyway, a height is only blamed if it's at fa
   expect asked(conversation.say(["change distance", "97", "yes"])) == "layout"
 }
 
+// ## Set heights that only just fit
+
+// The two lines that are ruled for each line of letters, from the top down.
+fn ruled_lines(found: Layout) -> List<(Int, Int)> {
+  found.blocks.flat_map(block => {
+    block.lines.map(line => (line.baseline - block.height, line.baseline))
+  })
+}
+
+test "a set height can fill the room above a shutter to the millimeter" {
+  var conversation = after(["rectangle 5m 3m", "50", "shutter 0 800 5000 2200", "done", "20"])
+  _ = conversation.say(["1 Bar", "height 1 700"])
+  expect conversation.lay_out().size == 1
+  expect conversation.say(["1"]).contains("Rule lines at 50 and 750,")
+  expect conversation.objections(["change wording", "height 1 701"])
+    == ["! The surface has too little room for its wording with importance 1 at 701 mm."]
+}
+
+// A wall with these phrases and then twelve dishes in six-inch letters, at the wording question.
+fn menu(wall_height: Int, phrases: [Str], rank: Int) -> Dialogue {
+  var conversation = after(["rectangle 2000 {wall_height}", "50", "done", "20"] + phrases)
+  for dish in "Fufu Banku Kenkey Waakye Jollof Tilapia Goat Chicken Beans Eggs Rice Yam".words() {
+    _ = conversation.say(["{rank} {dish}"])
+  }
+
+  _ = conversation.say(["height {rank} 6in"])
+  conversation
+}
+
+test "twelve lines at a set height can fill a wall to the millimeter" {
+  var exact = menu(2_298, [], 1), roomy = menu(2_360, [], 1), short = menu(2_297, [], 1)
+  expect exact.lay_out().map(found => ruled_lines(found))
+    == [List.filled_by(12, i => (50 + 186 * i, 202 + 186 * i))]
+  expect roomy.lay_out().size == 1
+  expect short.objections([])
+    == ["! The surface has too little room for its wording with importance 1 at 152 mm."]
+}
+
+test "so can a heading that they hold up" {
+  var exact = menu(2_484, ["1 Menu"], 2), short = menu(2_483, ["1 Menu"], 2)
+  expect exact.lay_out().map(found => ruled_lines(found))
+    == [List.filled_by(13, i => (50 + 186 * i, 202 + 186 * i))]
+  expect short.objections([])[0]
+    .contains("too little room for its wording with importance 2 at 152")
+}
+
 // ## Any customer
 
 table Move        | line: Str {
