@@ -4,6 +4,7 @@ import random
 import unicode
 import ./customers { Request, Wording }
 import ./dialogue { Dialogue }
+import ./model
 import ./painter { Painter }
 import ./samples
 
@@ -69,12 +70,37 @@ test "a customer who takes the distance that's suggested is offered a layout" (
   expect conversation.reply_to("yes", shop).starts_with("Layout 1")
 }
 
+test "on a rectangle, the tallest height that fits is given, and a millimeter more isn't" (
+  seed: u64,
+  has_panels: Bool,
+) {
+  set_time_limit(120s)
+  var rng = random.new(seed)
+  shop = customers.some_painter(edit rng)
+  var request = Request { ..some_request(edit rng, has_panels), shape: :rectangle }
+  request.meters = 1 + rng.below(5)
+  rank = request.phrases[rng.below(request.phrases.size)].rank
+  var low = max(request.meters * shop.mm_per_meter, shop.least_height), high = request.height + 1
+  request.heights[rank] = low
+  if not model.fits(request, shop) { return }
+
+  while high - low > 1 {
+    middle = (low + high) / 2
+    request.heights[rank] = middle
+    if model.fits(request, shop) { low = middle } else { high = middle }
+  }
+
+  request.heights[rank] = low
+  expect not check_request(request, shop).is_empty()
+  request.heights[rank] = high
+  expect check_request(request, shop).is_empty()
+}
+
 fn some_request(edit rng: random.Rng, has_panels: Bool) -> Request {
   plain = customers.some_request(edit rng)
   if has_panels { customers.in_some_panels(edit rng, plain) } else { plain }
 }
 
-// Confirms each layout that's offered in turn, and returns what was chalked for it.
 fn check_order(
   seed: u64,
   has_panels: Bool = false,
@@ -84,6 +110,11 @@ fn check_order(
   shop = customers.some_painter(edit rng)
   var request = some_request(edit rng, has_panels)
   if has_heights { request = customers.with_some_heights(edit rng, request) }
+  check_request(request, shop)
+}
+
+// Confirms each layout that's offered in turn, and returns what was chalked for it.
+fn check_request(request: Request, shop: Painter) -> List<List<Ruled>> {
   var conversation = Dialogue.new(), spelling = ""
   for answer in customers.answers(request) {
     spelling = conversation.reply_to(answer, shop)
