@@ -13,7 +13,8 @@ None.
 7. The paint that's estimated is enough for the letters, and the price is the paint plus the labor.
 8. Every letter is in the panel that I chose for it, and keeps my margin from that panel's edges.
 9. A height that I've set is chalked exactly, and is never quietly changed.
-10. An order with no height set gets the same layouts, marks and price as it did before heights could be set.
+10. An order with no height set gets the same layouts, marks, price and refusals as it did before heights could be set, except that square and curly brackets now count in a number.
+11. On a rectangle, a height that I've set is never refused for too little room if it fits, and no letter crosses my margin to make it fit.
 
 ## Other rules
 - Each phrase starts on a new line, and a line ends only at a space. Words are never hyphenated or squeezed.
@@ -35,7 +36,8 @@ None.
 - Evenly spaced lines matter more than the tightest packing, so every line of a phrase leaves room for the phrase's accents and tails. BEST QUAY FISH is refused in 100 mm letters on `rectangle 500 400` with a margin of 20, though it could be squeezed in.
 - The margin is measured across and down from a letter's rectangle, so it's a little wider along a slope or a curve. Obstacles get the same margin.
 - A curve is followed by straight edges just inside it. They never stray more than half a millimeter outside.
-- The search cuts the height of each panel, or of a surface that has none, into at most 400 rows, and rounds each line and gap up to whole rows. So wording that only just fits may be said not to: ten lines on a 3 m wall get 240 mm letters, where 250 would fit.
+- The distance that's suggested, and the panels that are called full, are those of the same order with no height set. So they're worked out in the rows that README.md describes, even on a rectangle, and the advice still holds if the heights are handed back.
+- Only a surface that's given as `rectangle` is fitted to the millimeter. Four `corners` that make one, or an arch or a gable that rises by 0, count as other shapes.
 - A telephone number is any digits that have only spaces, dashes of any length, dots, colons, stars, bullets, brackets or a plus between them. So dates and the like may be kept on one line too.
 - A bracket is any of `()[]{}`, and needn't be one of a pair. A star is any of `*★☆`, and a bullet any of `•·∙●◦‣⁃`, if the painter has it.
 - An O that counts as a zero may be a capital or a small o, and counts in the rule for slashes too.

@@ -54,6 +54,11 @@ A set height is never changed to make it fit. After `yes`, no layout is offered 
 
     ! Panel small has too little room for its wording with importance 2 at 350 mm.
 
+### How closely the wording is fitted
+On a `rectangle`, with or without obstacles and panels, an order with a set height gets a layout whenever its lines fit to the millimeter. The margin, the gap between lines and the room for a phrase's accents and tails all count.
+
+Any other shape, and any order with no set height, is laid out in rows. A row is a 400th of the height between the margins of the panel, or of a surface that has none, and is at least 1 mm. Each line and each gap can lose up to a row, as can each place where an obstacle or an edge is above or below a line. So wording that only just fits may be said not to. On a 3 m wall with a margin of 50, a row is 7.25 mm, and ten lines with their nine gaps may need up to 138 mm to spare. A curve is followed by straight edges, which can lose a further thousandth of the surface's longer side, and 2 mm.
+
 ## Panels
 Panels say which words go where, as on a shop front with a board over its shutter and a pier on each side. They're only asked about after `change panels`. This puts phrases 1 and 2 on the board, 3 to 7 on the left and the rest on the right:
 
@@ -137,6 +142,6 @@ src/harm.stet states these rules.
 - That a good panel or `put` is accepted, which panel gets a new or replaced phrase or those of a removed panel, and which panels are named as too full.
 - That the other phrases are made large around a set height, and which heights and panels are named when one can't be given.
 - That a slash where digits are parted is really between two numbers, and not inside one of several. The ways to write a number that can still be broken are listed above.
-- That a layout is found when one fits, within the limits in NOTES.md, and that the check accepts a good one. That lines are centered, and that a cramped panel holds down no more important phrase.
+- That a layout is found when one fits, within the limits above and in NOTES.md, and that the check accepts a good one. For set heights on a rectangle, the search is compared with src/model.tests, which works in plain millimeters. That lines are centered, and that a cramped panel holds down no more important phrase.
 - All that's printed, and passing the area on to the price. src/printed.tests takes generated painters and orders, with and without panels and set heights, through the dialogue, and reads the table of marks back for each layout on offer. The table has to keep the rules for what the customer typed, and agree with the sketch and the summary that had its number, and with the price.
 - test/run.stet runs the largest orders, with and without panels and set heights, and 100 customers at once, through the built server.

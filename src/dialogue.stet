@@ -224,16 +224,19 @@ fn Dialogue.confirm_spelling(edit self, shop: Painter) -> Text {
     return @outcome(shop)
   }
 
+  // This advice has to be good even for a customer who then hands the heights back.
+  plain = brief.without_heights()
   least = shop.least_height
-  tallest = cores.compute(() => search.tallest_even_height(brief, line_gap, least)) else fail busy()
-  overfull = cores.compute(() => search.overfull_panels(brief, line_gap)) else fail busy()
-  shortages = cores.compute(() => search.shortages(brief, line_gap, tallest)) else fail busy()
+  tallest = cores.compute(() => search.tallest_even_height(plain, line_gap, least)) else fail busy()
+  overfull = cores.compute(() => search.overfull_panels(plain, line_gap)) else fail busy()
+  shortages =
+    cores.compute(() => search.shortages(brief, line_gap, overfull, tallest)) else fail busy()
   @order.confirm_spelling([])
 
   unmet = show.unmet_heights(brief, shortages, shop)
   fits_anyway = tallest is some(mm) and mm >= brief.min_height
   if fits_anyway and not unmet.is_empty() { return unmet }
-  unmet + show.no_fit(brief.min_height, tallest, overfull, shop)
+  unmet + show.no_fit(brief, tallest, overfull, shop)
 }
 
 fn busy() -> Refusal {

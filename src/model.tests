@@ -55,11 +55,13 @@ fn highest_bottom(sized: Sized, pieces: [Piece], top: Int, inner: Rect, obstacle
     width = layout.set_letters(letters, sized.height, 0, 0)[letters.size - 1].rect.right
     line = highest_place(width, sized.with_accents_and_tails, top, inner, obstacles) else continue
     rest = pieces[last + 1..]
-    bottoms.push(if rest.is_empty() {
-      line.bottom
-    } else {
-      highest_bottom(sized, rest, line.bottom + sized.gap, inner, obstacles) else continue
-    })
+    bottoms.push(
+      if rest.is_empty() {
+        line.bottom
+      } else {
+        highest_bottom(sized, rest, line.bottom + sized.gap, inner, obstacles) else continue
+      }
+    )
   }
 
   bottoms.min()

@@ -43,6 +43,9 @@ pub fn read(words: [Str]) -> Outline {
 
 pub fn Outline.describe(self) -> Text { "{@name}, {@width} mm wide and {@height} mm high" }
 
+// Whether it was given as one. Four corners that happen to make a rectangle don't count.
+pub fn Outline.is_rectangle(self) -> Bool { @name == "rectangle" }
+
 fn read_side(word: Str) -> Mm {
   side = length.read(word)
   check_side(side)

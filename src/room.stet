@@ -1,18 +1,29 @@
 // Where on a surface letters may go. The height between the margins is cut into thin rows, and a
-// line of letters takes up a run of whole rows.
+// line of letters takes up a run of whole rows. The rows are grouped into bands, and what's free is
+// only worked out once for each band.
 import ./brief { Brief }
 import ./geometry { Edge, Rect }
 
-// More rows would waste less of the height, but the table of widths grows with their square.
-const max_rows = 400
+// More bands would waste less of the height, but the table of widths grows with their square.
+const max_bands = 400
 
 pub data Span { left: Int, right: Int }
+
+// The rows from `start` up to `end`, and their free spans from left to right.
+data Band { start: Int, end: Int, spans: List<Span> }
 
 pub type Room {
   top: Int,
   height: Int,
-  rows: List<List<Span>>,   // each row's free spans, from left to right
-  widest: List<List<i32>>,  // by a run's first row, and then by its number of rows less one
+  bands: List<Band>,
+  band_of: List<u16>,       // by row
+  widest: List<List<i32>>,  // by a run's first band, and then by its number of bands less one
+}
+
+// Whether an order's rows are single millimeters. A set height can't shrink to suit coarser ones,
+// and a rectangle needs few bands, since only an obstacle changes what's free.
+pub fn is_exact(brief: Brief) -> Bool {
+  brief.outline.is_rectangle() and not brief.heights.is_empty()
 }
 
 // The room within one rectangle of the surface. Returns none if the margins take up its height.
@@ -21,43 +32,94 @@ pub fn of(brief: Brief, area: Rect) -> Room? {
   height = inner.bottom - inner.top
   if height <= 0 { return none }
 
-  count = min(height, max_rows)
+  cuts = if is_exact(brief) {
+    cuts_at_obstacles(brief, inner)
+  } else {
+    List.filled_by(min(height, max_bands) + 1, row => Int(row))
+  }
+
+  row_count = cuts[cuts.size - 1]
   across = [Span { left: inner.left, right: inner.right }]
-  rows = List.filled_by(count, row => {
-    top = inner.top + height * row / count
-    bottom = inner.top + height * (row + 1) / count
-    common(free_spans(brief, top, bottom), across)
+  bands = List.filled_by(cuts.size - 1, i => {
+    (start, end) = (cuts[i], cuts[i + 1])
+    top = inner.top + height * start / row_count
+    bottom = inner.top + height * end / row_count
+    Band { start, end, spans: common(free_spans(brief, top, bottom), across) }
   })
 
-  widest = List.filled_by(count, row => widest_from(rows[row..]))
-  Room { top: inner.top, height, rows, widest }
+  var band_of = List<u16>()
+  for i, band in bands { band_of.grow_to(band.end, u16(i)) }
+  widest = List.filled_by(bands.size, i => widest_from(bands[i..]))
+  Room { top: inner.top, height, bands, band_of, widest }
+}
+
+// How far down `inner` each obstacle's margin begins and ends, in order, with its own two ends.
+fn cuts_at_obstacles(brief: Brief, inner: Rect) -> List<Int> {
+  var levels = Set.of([inner.top, inner.bottom])
+  for obstacle in brief.obstacles {
+    kept_clear = obstacle.rect().grown(brief.margin)
+    levels.extend([kept_clear.top, kept_clear.bottom].filter(y => inner.top < y < inner.bottom))
+  }
+
+  levels.map(y => y - inner.top).sorted()
 }
 
 pub fn Span.width(self) -> Int { @right - @left }
 
-pub fn Room.row_count(self) -> Size { @rows.size }
+pub fn Room.row_count(self) -> Size { @band_of.size }
 
-pub fn Room.top_of(self, row: Int) -> Int { @top + @height * row / @rows.size }
+pub fn Room.top_of(self, row: Int) -> Int { @top + @height * row / @row_count() }
 
 // How many rows are sure to cover this many millimeters, wherever they start.
-pub fn Room.rows_for(self, mm: Int) -> Int { (mm * @rows.size).ceil_div(@height) }
+pub fn Room.rows_for(self, mm: Int) -> Int { (mm * @row_count()).ceil_div(@height) }
 
 // Whether `count` rows, starting at `row`, have a free span of this width.
 pub fn Room.fits(self, row: Int, count: Int, width: Int) -> Bool {
-  0 <= row <= @rows.size - count and @widest[row][count - 1] >= width
+  if not (0 <= row <= @row_count() - count) { return false }
+  first = @band_of[row]
+  @widest[first][@band_of[row + count - 1] - first] >= width
+}
+
+// The first row, going down from `from`, at which such a run fits. A run that doesn't fit gains
+// nothing until it leaves a band behind.
+pub fn Room.first_fit(self, from: Int, count: Int, width: Int) -> Int? {
+  var row = from
+  while row + count <= @row_count() {
+    if @fits(row, count, width) { return row }
+    row = @bands[@band_of[row]].end
+  }
+
+  none
+}
+
+// The same, going up.
+pub fn Room.last_fit(self, from: Int, count: Int, width: Int) -> Int? {
+  require from + count <= @row_count()
+
+  var row = from
+  while row >= 0 {
+    if @fits(row, count, width) { return row }
+    row = @bands[@band_of[row + count - 1]].start - count
+  }
+
+  none
 }
 
 // The spans that are free in all of `count` rows, starting at `row`.
 pub fn Room.spans(self, row: Int, count: Int) -> List<Span> {
-  var spans = copy @rows[row]
-  for below in @rows[row + 1..row + count] { spans = common(spans, below) }
+  first = @band_of[row]
+  var spans = copy @bands[first].spans
+  for below in @bands[first + 1..@band_of[row + count - 1] + 1] {
+    spans = common(spans, below.spans)
+  }
+
   spans
 }
 
-fn widest_from(rows: [List<Span>]) -> List<i32> {
-  var spans = copy rows[0], widths = List<i32>()
-  for row in rows {
-    spans = common(spans, row)
+fn widest_from(bands: [Band]) -> List<i32> {
+  var spans = copy bands[0].spans, widths = List<i32>()
+  for band in bands {
+    spans = common(spans, band.spans)
     widths.push(i32(spans.max_by(span => span.width())?.width() else 0))
   }
 

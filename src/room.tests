@@ -57,3 +57,21 @@ test "the table of widths agrees with the spans" {
 
   expect not space.fits(69, 2, 1) and not space.fits(-1, 2, 1)
 }
+
+// A lamp and a vent, one level with part of the other, and a post that goes past the bottom.
+test "with a set height, a rectangle's few bands give what a band for each row would" {
+  obstacles = ["lamp 100 20 20 10mm", "vent 180 25 60 20", "post 30 60 20 90"]
+  plain = samples.brief_of("rectangle 300 80", 5, obstacles, [])
+  by_row = whole(plain) else panic("no room")
+  space = whole(Brief { ..plain, heights: Map.of_pairs([(1, 40)]) }) else panic("no room")
+  expect space.bands.size == 6 and by_row.bands.size == 70
+
+  (count, width) = (each(1, 5, 10, 11, 40, 70), each(85, 170, 171, 240, 241, 290))
+  rows = List.filled_by(71 - count, row => Int(row))
+  fitting = rows.filter(row => by_row.fits(row, count, width))
+  for row in rows {
+    expect space.spans(row, count) == by_row.spans(row, count)
+    expect space.first_fit(row, count, width) == fitting.filter(other => other >= row).min()
+    expect space.last_fit(row, count, width) == fitting.filter(other => other <= row).max()
+  }
+}

@@ -49,31 +49,30 @@ pub fn tallest_even_height(brief: Brief, line_gap: Extent, least: Mm) -> Mm? {
   })
 }
 
-// The names of the panels whose phrases don't fit at the least readable height.
-pub fn overfull_panels(brief: Brief, line_gap: Extent) -> List<Text> {
-  if brief.panels.is_empty() { return [] }
+// The panels whose phrases don't fit at the least readable height. A surface with none counts as
+// panel 0.
+pub fn overfull_panels(brief: Brief, line_gap: Extent) -> List<Size> {
   parts = parts_of(brief, :balanced)
-  var names = List<Text>()
-  for section in sections_of(brief) {
-    if not section.holds(parts, brief.min_height, Map(), line_gap) {
-      names.push(brief.panels[section.panel].name)
-    }
-  }
-
-  names
+  sections_of(brief).filter_map(section => {
+    if section.holds(parts, brief.min_height, Map(), line_gap) { none } else { section.panel }
+  })
 }
 
-// Where the set heights leave too little room. Wording that doesn't fit anyway is tried at the
+// Where the set heights leave too little room. A panel that's `overfull` anyway is tried at the
 // height that's `suggested` for it, so that a set height isn't blamed for that.
-pub fn shortages(brief: Brief, line_gap: Extent, suggested: Mm?) -> List<Shortage> {
+pub fn shortages(
+  brief: Brief,
+  line_gap: Extent,
+  overfull: [Size],
+  suggested: Mm?,
+) -> List<Shortage> {
   if brief.heights.is_empty() { return [] }
   parts = parts_of(brief, :balanced)
   sections_of(brief).filter_map(section => {
-    fits_anyway = section.holds(parts, brief.min_height, Map(), line_gap)
-    least = if fits_anyway {
-      brief.min_height
-    } else {
+    least = if overfull.has(section.panel) {
       min(brief.min_height, suggested else brief.min_height)
+    } else {
+      brief.min_height
     }
 
     ranks = section.blamed_ranks(parts, least, brief.heights, line_gap)

@@ -179,6 +179,11 @@ test "any heights of a layout can be set, and the name is then as large as it ca
   expect not layouts.is_empty() and layouts.all(found => rules.hold(brief, found))
   if brief.heights.has(1) { return }
 
+  // With no height set, the name was only as large as whole rows allow. Corners keep to those rows.
+  if shape is :rectangle and brief.heights.is_empty() {
+    brief.outline = outline.read("corners 0,0 {w},0 {w},{h} 0,{h}".words().list())
+  }
+
   for i, block in layouts[0].blocks { brief.heights[brief.phrases[i].rank] = block.height }
   brief.heights[1] = Mm(layouts[0].blocks[1].height + 1)
   expect propose(brief, 200).is_empty()

@@ -94,12 +94,13 @@ pub fn offer(brief: Brief, layouts: [Layout], shop: Painter) -> Text {
 }
 
 // `tallest` is the height at which the wording does fit, if there's one.
-pub fn no_fit(min_height: Mm, tallest: Mm?, overfull: [Text], shop: Painter) -> Text {
-  blame = overfull.map(name => " Panel {name} has too little room.").join("")
+pub fn no_fit(brief: Brief, tallest: Mm?, overfull: [Size], shop: Painter) -> Text {
+  named = overfull.filter_map(at => brief.panels.get(at))
+  blame = named.map(panel => " Panel {panel.name} has too little room.").join("")
   height = tallest
     else return "! The wording doesn't fit, even in the painter's smallest letters.{blame}\n"
   reach = shop.reach_in_meters(height)
-  "! The wording doesn't fit in {min_height} mm letters. It fits in {height} mm letters, which read from {reach} m.{blame}\n"
+  "! The wording doesn't fit in {brief.min_height} mm letters. It fits in {height} mm letters, which read from {reach} m.{blame}\n"
 }
 
 // Each reason that a set height can't be given. It's empty if none of them is at fault.

@@ -67,8 +67,7 @@ fn break_part(
     var row = free_row + rows_before
     for last in first..spans.size {
       width = spans[last].right - spans[first].left
-      while row < room.row_count() and not room.fits(row, rows, width) { row += 1 }
-      if row >= room.row_count() { break }
+      row = room.first_fit(row, rows, width) else break
 
       letters = Piece { start: part.pieces[first].start, end: part.pieces[last].end }
       step = Step {
@@ -158,9 +157,11 @@ fn spread(room: Room, strips: [Strip], part_count: Size) -> List<Int> {
     }
 
     var row = lowest[i]
-    for other in highest..lowest[i] {
-      is_nearer = (other - wanted).abs() < (row - wanted).abs()
-      if is_nearer and room.fits(other, strip.rows, strip.width) { row = other }
+    above = room.last_fit(wanted, strip.rows, strip.width)
+    below = room.first_fit(max(wanted, highest), strip.rows, strip.width)
+    for fit in [above, below] {
+      other = fit else continue
+      if other >= highest and (other - wanted).abs() < (row - wanted).abs() { row = other }
     }
 
     rows.push(row)
@@ -174,8 +175,8 @@ fn spread(room: Room, strips: [Strip], part_count: Size) -> List<Int> {
 fn lowest_rows(room: Room, strips: [Strip]) -> List<Int> {
   var rows = List<Int>(), floor: Int = room.row_count()
   for _, strip in reverse strips {
-    var row = floor - strip.rows
-    while row > strip.row and not room.fits(row, strip.rows, strip.width) { row -= 1 }
+    row = room.last_fit(floor - strip.rows, strip.rows, strip.width)
+      else panic("a strip fits where it was packed")
     rows.push(row)
     floor = row - strip.rows_before
   }
