@@ -890,6 +890,12 @@ test "so can a heading that they hold up" {
     .contains("too little room for its wording with importance 2 at 152")
 }
 
+// AT is 136 mm wide at a height of 99, but only 135 at 100, where its overlap comes to 5 mm.
+test "a set height is given if the phrase that it holds up only fits a millimeter taller" {
+  var conversation = after(["rectangle 235 600", "50", "done", "5", "1 At", "2 I", "height 2 99"])
+  expect conversation.lay_out().map(found => found.blocks.map(block => block.height)) == [[100, 99]]
+}
+
 // ## Any customer
 
 table Move        | line: Str {
