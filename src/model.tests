@@ -10,26 +10,40 @@ import ./phrase { Phrase, Piece }
 // A phrase at its height, and what its lines need above and below.
 data Sized { phrase: Phrase, height: Mm, with_accents_and_tails: Int, gap: Int }
 
-// Whether the lines fit, with each phrase as short as the road and the set heights allow.
+// Whether the lines fit, with each phrase as short as the road and the set heights allow. An
+// importance that isn't set may also be a millimeter taller.
 pub fn fits(request: Request, shop: Painter) -> Bool {
   readable = max(request.meters * shop.mm_per_meter, shop.least_height)
-  heights = request.phrases.map(wording => {
-    held_up = request.heights.filter((rank, _) => rank >= wording.rank).values().max()
-    max(readable, held_up else 0)
-  })
+  var choices: List<Map<Int, Int>> = [request.heights]
+  for rank in Set.of(request.phrases.map(wording => wording.rank)) {
+    if request.heights.has(rank) { continue }
+    held_up = request.heights.filter((other, _) => other > rank).values().max() else 0
+    least = max(readable, held_up)
+    choices = choices.flat_map(chosen => [least, least + 1].map(mm => {
+      Map.of_pairs(chosen.map((other, height) => (other, height)) + [(rank, mm)])
+    }))
+  }
 
-  fits_at(request, shop, heights)
+  choices.any(chosen => {
+    chosen.all((rank, mm) => chosen.all((other, height) => other >= rank or height >= mm))
+      and fits_at(request, shop, chosen)
+  })
 }
 
-fn fits_at(request: Request, shop: Painter, heights: [Int]) -> Bool {
+fn fits_at(request: Request, shop: Painter, heights: Map<Int, Int>) -> Bool {
   surface = Rect { left: 0, top: 0, right: request.width, bottom: request.height }
   obstacles = request.obstacles.map(box => box.grown(request.margin))
   var bottom = 0, gap_above = 0
   for i, wording in request.phrases {
-    area = if wording.panel is some(name) { request.panels.get(name) else surface } else { surface }
+    area = match wording.panel {
+      some(name) => request.panels.get(name) else panic("there's no panel {name}")
+      none => surface
+    }
+
     inner = area.grown(-request.margin)
     typed = "{wording.rank} {wording.parts.join(" ")}"
-    sized = at_height(phrase.read(typed.words().list(), shop.alphabet), Mm(heights[i]), shop)
+    height = heights.get(wording.rank) else panic("each importance has a height")
+    sized = at_height(phrase.read(typed.words().list(), shop.alphabet), Mm(height), shop)
     is_first = i == 0 or request.phrases[i - 1].panel != wording.panel
     top = if is_first { inner.top } else { bottom + max(gap_above, sized.gap) }
     bottom = highest_bottom(sized, sized.phrase.pieces(), top, inner, obstacles) else return false

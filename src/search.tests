@@ -83,6 +83,23 @@ test "a cramped name doesn't hold down what comes after a set height" {
   expect heights_in(found) == [300, 300, 210]
 }
 
+// The board is just wide enough for the name, which is a little taller than the phrase under it.
+test "on a rectangle, handing one height back doesn't lose the layout for another" {
+  set_time_limit(120s)
+  (name, extra) = (each("AT", "VAT", "PAY", "AWAY", "AVATAR"), each(1, 2))
+  var brief = samples.brief_of("rectangle 1m 1m", 0, [], ["1 {name}", "2 I"])
+  for height in 90..210 {
+    taller = Mm(height + extra)
+    marks = layout.set_letters(brief.phrases[0].letters, taller, 0, 0)
+    brief.outline = outline.read(["rectangle", "{marks[name.size - 1].rect.right}", "500"])
+    brief.heights = Map.of_pairs([(1, taller), (2, Mm(height))])
+    expect not propose(brief, 200).is_empty()
+    _ = brief.heights.swap_remove(1)
+    layouts = propose(brief, 200)
+    expect not layouts.is_empty() and layouts.all(found => rules.hold(brief, found))
+  }
+}
+
 // ## Generated signs
 // These are judged by plain arithmetic on the real shapes, as well as by rules.stet.
 
