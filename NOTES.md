@@ -43,7 +43,7 @@ None.
 - An O that counts as a zero may be a capital or a small o, and counts in the rule for slashes too.
 - A slash is part of a number, unless it has at least nine digits on each side, and a new number begins after it. A plus always begins one. A 0 does if the digits before it are whole Ghanaian numbers, with none left over.
 - Two telephone numbers with only a space, a dash, a star or the like between them stay on one line. A word between them lets them part, as a comma does. So does a slash, as defined above, but not in `SINCE 1998 - 024 412 3456 / 020 811 2233`, where the year spoils the count.
-- Letter widths and gaps are rounded up to whole millimeters.
+- Letter widths and gaps are rounded up to whole millimeters. So letters that overlap can be narrower when they're taller, as AT is at 100 mm against 99. To fit a set height on a rectangle, each other importance is therefore tried at its least height and a millimeter over. If there's no layout even so, heights are blamed by the least alone.
 - A surface is at least 50 mm each way. An outline can't touch or cross itself, and has a corner at X = 0 and one at Y = 0.
 - A length with a decimal point needs a unit, except for the distance to the road.
 - The margin and the distance need no unit, however small they are.

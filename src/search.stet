@@ -113,8 +113,7 @@ fn in_style(brief: Brief, sections: [Section], line_gap: Extent, style: Style) -
   parts = parts_of(brief, style)
   ranks = Set.of(brief.phrases.map(phrase => phrase.rank)).keys().sorted()
   var heights =
-    brief.phrases.map(phrase => least_height(phrase.rank, brief.min_height, brief.heights))
-  if not all_fit(sections, parts, heights, line_gap) { return none }
+    copy try starts(brief).first_where(tried => all_fit(sections, parts, tried, line_gap))
 
   // The first rank leads all of the others. Then each set one leads those after it, so that they
   // can come within a step of it, however little room the first had.
@@ -137,6 +136,26 @@ fn in_style(brief: Brief, sections: [Section], line_gap: Extent, style: Style) -
   }
 
   Layout { blocks: sections.flat_map(section => section.place(brief, parts, heights, line_gap)) }
+}
+
+// The heights that the phrases may grow from, beginning with the least. Overlaps are rounded, so a
+// line can be narrower when it's a millimeter taller, and an exact fit has to try that too.
+fn starts(brief: Brief) -> List<List<Mm>> {
+  least = brief.phrases.map(phrase => least_height(phrase.rank, brief.min_height, brief.heights))
+  var found: List<List<Mm>> = [least]
+  if not room.is_exact(brief) { return found }
+
+  for i, phrase in brief.phrases {
+    taller = Mm.of(least[i] + 1) else continue
+    if brief.heights.any((rank, set) => rank <= phrase.rank and set < taller) { continue }
+    for start in copy found {
+      found.push_unique(List.filled_by(start.size, k => {
+        if brief.phrases[k].rank <= phrase.rank { max(start[k], taller) } else { start[k] }
+      }))
+    }
+  }
+
+  found
 }
 
 // A phrase is no shorter than a height that's set for its own rank or a later one.
