@@ -50,6 +50,21 @@ test "a customer has an hour for each answer" {
   })
 }
 
+test "a customer can go out to measure in the middle of an answer" {
+  with_server(() => {
+    _ = send("ama", "rectangle 3m 1m\n50\n")
+    expect send("ama", "shutter 2200 300 ") == ""
+    wait(59m, jumps: 5)
+    expect send("ama", "800 700\n").starts_with("Obstacle 1: shutter, 800 by 700 mm,")
+
+    expect send("ama", "vent 100 ") == ""
+    wait(61m, jumps: 5)
+    reply = write_bytes("ama", "", 1s)
+    expect reply.bytes() == "! We waited a long time for your answer. Goodbye.\n"
+    expect reply.is_closed()
+  })
+}
+
 test "a shutdown doesn't wait for an idle customer" {
   with_server(() => {
     _ = send("ama", "rectangle 900 600\n")
