@@ -65,6 +65,28 @@ test "a customer can go out to measure in the middle of an answer" {
   })
 }
 
+type Minutes = Int where 0 <= it <= 59
+data Pauses { before: Minutes, after_bytes: u16, within: Minutes }
+
+test "pauses of under an hour, before each answer and within it, change no reply" (
+  pauses: [Pauses; 9],
+) {
+  set_time_limit(120s)
+  order = "rectangle 900 200;20;done;5;{"x".repeat(5_000)};1 ɛyɛ;done;yes;1".split(';').list()
+  with_server(() => {
+    expect receive("ama") == receive("kofi")
+    replies = order.map(answer => send("kofi", "{answer}\r\n"))
+    for i, answer in order {
+      line = "{answer}\r\n"
+      cut = 1 + pauses[i].after_bytes % (line.size - 1)
+      wait(1m * pauses[i].before, jumps: 2)
+      expect send("ama", line.bytes[..cut]) == ""
+      wait(1m * pauses[i].within, jumps: 2)
+      expect send("ama", line.bytes[cut..]) == replies[i]
+    }
+  })
+}
+
 test "a shutdown doesn't wait for an idle customer" {
   with_server(() => {
     _ = send("ama", "rectangle 900 600\n")
