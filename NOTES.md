@@ -52,4 +52,5 @@ None.
 - The price covers the lettering, on a surface that's ready for it. It leaves out the background.
 - Paint is charged by the whole tin, and labor by the minute, rounded up to a pesewa.
 - For now, orders aren't kept. An order lasts as long as its connection, so the painter keeps the printed marks.
-- A line that's over 4,096 bytes or isn't UTF-8 is refused, and the question is asked again. A connection is closed after an hour of silence.
+- A line that's over 4,096 bytes or isn't UTF-8 is refused, and the question is asked again.
+- A customer has an hour to begin each answer, and an hour from its first key to finish it. After either, the connection is closed.

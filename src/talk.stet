@@ -7,9 +7,12 @@ import ./painter { Painter }
 
 const max_line_size = 4_096
 
+// A customer may go outside to measure the wall, before an answer or in the middle of one.
+const patience = 1h
+
 pub const options: listener.Options = listener.Options {
-  idle_timeout: 1h,  // A customer may go outside to measure the wall.
-  request_read_timeout: 5m,
+  idle_timeout: patience,
+  request_read_timeout: patience,
   shutdown_timeout: 4s,
   files_per_connection: 0,
   memory_per_connection: 4 << 20,  // The largest order holds over 2 MB, and more as it's laid out.
