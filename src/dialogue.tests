@@ -844,6 +844,29 @@ test "when the wording doesn't fit anyway, a height is only blamed if it's at fa
   expect asked(conversation.say(["change distance", "97", "yes"])) == "layout"
 }
 
+// The number fits in 119 mm letters, but 29 m calls for only 116, which leaves the name 150.
+test "no height is blamed if the order gets a layout at the distance that's suggested" {
+  var conversation = after(["rectangle 1000 400", "50", "done", "30", "1 Chop Bar"])
+  no_fit =
+    "! The wording doesn't fit in 120 mm letters. It fits in 119 mm letters, which read from 29 m."
+  expect conversation.objections(["2 024 412 3456", "height 1 150"]) == [no_fit]
+
+  var nearer = copy conversation
+  _ = nearer.say(["change wording", "change distance", "29"])
+  expect nearer.lay_out().all(found => found.blocks[0].height == 150)
+  expect conversation.objections(["change wording", "height 1 151"])
+    == ["! The surface has too little room for its wording with importance 1 at 151 mm.", no_fit]
+}
+
+test "nor is one that's just the least for the road, or that only reads from nearer" {
+  var conversation = after(["rectangle 1000 500", "50", "done", "20", "4 & Waakye"])
+  _ = conversation.say(["1 Enterprise Sons Tel: Tel: (030) 222 1234"])
+  [refusal] =
+    conversation.objections([each("height 1 80", "height 4 76")]) else panic("a height is blamed")
+  expect refusal.starts_with("! The wording doesn't fit") and refusal.ends_with(" from 19 m.")
+  expect asked(conversation.say(["change distance", "19", "yes"])) == "layout"
+}
+
 // ## Set heights that only just fit
 
 // The two lines that are ruled for each line of letters, from the top down.
