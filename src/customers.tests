@@ -69,7 +69,12 @@ pub fn some_painter(edit rng: Rng) -> Painter {
   shop
 }
 
-pub fn some_request(edit rng: Rng) -> Request {
+pub fn some_request(edit rng: Rng, has_panels: Bool) -> Request {
+  plain = without_panels(edit rng)
+  if has_panels { in_some_panels(edit rng, plain) } else { plain }
+}
+
+fn without_panels(edit rng: Rng) -> Request {
   width = between(edit rng, 500, 6_000)
   height = between(edit rng, 300, 5_000)
   obstacles = List.filled_by(rng.below(4), _ => {
@@ -90,7 +95,7 @@ pub fn some_request(edit rng: Rng) -> Request {
 
 // Cuts the surface into a grid of panels, which is read by rows or by columns, and shares out the
 // phrases. Some panels touch, some are left out and some stay empty.
-pub fn in_some_panels(edit rng: Rng, take request: Request) -> Request {
+fn in_some_panels(edit rng: Rng, take request: Request) -> Request {
   (across, down) = [(1, 1), (2, 1), (1, 2), (3, 1), (2, 2), (4, 2)][rng.below(6)]
   (width, height) = (request.width / across, request.height / down)
   by_rows = rng.below(2) == 0

@@ -62,7 +62,7 @@ test "a customer who takes the distance that's suggested is offered a layout" (
   set_time_limit(120s)
   var rng = random.new(seed), conversation = Dialogue.new()
   shop = customers.some_painter(edit rng)
-  request = Request { ..some_request(edit rng, has_panels), meters: 1_000 }
+  request = Request { ..customers.some_request(edit rng, has_panels), meters: 1_000 }
   for answer in customers.answers(request) { _ = conversation.reply_to(answer, shop) }
 
   advice = conversation.reply_to("yes", shop).cut_text("which read from ").1 else return
@@ -77,7 +77,7 @@ test "on a rectangle, the tallest height that fits is given, and a millimeter mo
   set_time_limit(120s)
   var rng = random.new(seed)
   shop = customers.some_painter(edit rng)
-  var request = Request { ..some_request(edit rng, has_panels), shape: :rectangle }
+  var request = Request { ..customers.some_request(edit rng, has_panels), shape: :rectangle }
   request.meters = 1 + rng.below(5)
   rank = request.phrases[rng.below(request.phrases.size)].rank
   var low = max(request.meters * shop.mm_per_meter, shop.least_height), high = request.height + 1
@@ -96,11 +96,6 @@ test "on a rectangle, the tallest height that fits is given, and a millimeter mo
   expect check_request(request, shop).is_empty()
 }
 
-fn some_request(edit rng: random.Rng, has_panels: Bool) -> Request {
-  plain = customers.some_request(edit rng)
-  if has_panels { customers.in_some_panels(edit rng, plain) } else { plain }
-}
-
 fn check_order(
   seed: u64,
   has_panels: Bool = false,
@@ -108,7 +103,7 @@ fn check_order(
 ) -> List<List<Ruled>> {
   var rng = random.new(seed)
   shop = customers.some_painter(edit rng)
-  var request = some_request(edit rng, has_panels)
+  var request = customers.some_request(edit rng, has_panels)
   if has_heights { request = customers.with_some_heights(edit rng, request) }
   check_request(request, shop)
 }
