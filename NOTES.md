@@ -25,7 +25,8 @@ None.
 - A lesser phrase doesn't grow by itself to fill a roomy panel. Each importance is a step smaller than the one before it, whether that one's height was set or chosen. So under OPEN at 300 mm, a lesser BAR gets at most 210 mm, unless a height is set that calls for more.
 - A less important phrase may be as tall as a more important one when both are at the least readable height, or when a set height calls for it.
 - No rule gives way to a set height. If one is too small for the road or the painter, taller than one that's set for a greater importance, or leaves too little room, no layout is offered. That's judged after `yes`, since any other answer may still change, and the height stays set.
-- Where there's too little room, the heights that are named are those that wouldn't fit even if no other were set. If they only fail together, each that bears on that panel is named. A height isn't blamed for wording that doesn't fit anyway, if it would fit at the distance that's suggested.
+- Where there's too little room, the heights that are named are those that wouldn't fit even if no other were set. If they only fail together, each that bears on that panel is named. A panel or a surface whose wording doesn't fit anyway is judged at the distance that's suggested, and any other at the order's own.
+- If the whole order gets a layout at the distance that's suggested, no height is blamed, not even one that's too small for the road as it is.
 - `height 2 auto` is accepted even if importance 2 has no set height, so long as a phrase has that importance.
 - Within a panel, or on a surface that has none, lines run from top to bottom, one at each level. A line uses just one side of an obstacle, so it takes a panel on each side to letter both.
 - A panel that's full of lesser phrases doesn't hold down a more important phrase in another.

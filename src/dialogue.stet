@@ -2,7 +2,7 @@
 // with "? " and asks the next question, and a refusal begins with "! ".
 import cores
 import unicode
-import ./brief { Draft }
+import ./brief { Brief, Draft }
 import ./chalk
 import ./harm
 import ./height
@@ -224,19 +224,34 @@ fn Dialogue.confirm_spelling(edit self, shop: Painter) -> Text {
     return @outcome(shop)
   }
 
+  reasons = cores.compute(() => why_no_layout(brief, shop)) else fail busy()
+  @order.confirm_spelling([])
+  reasons
+}
+
+fn why_no_layout(brief: Brief, shop: Painter) -> Text {
   // This advice has to be good even for a customer who then hands the heights back.
   plain = brief.without_heights()
-  least = shop.least_height
-  tallest = cores.compute(() => search.tallest_even_height(plain, line_gap, least)) else fail busy()
-  overfull = cores.compute(() => search.overfull_panels(plain, line_gap)) else fail busy()
-  shortages =
-    cores.compute(() => search.shortages(brief, line_gap, overfull, tallest)) else fail busy()
-  @order.confirm_spelling([])
+  tallest = search.tallest_even_height(plain, shop.line_gap, shop.least_height)
+  overfull = search.overfull_panels(plain, shop.line_gap)
+  advice = show.no_fit(brief, tallest, overfull, shop)
 
-  unmet = show.unmet_heights(brief, shortages, shop)
+  // The set heights are judged by the least height at the distance that the advice gives.
   fits_anyway = tallest is some(mm) and mm >= brief.min_height
-  if fits_anyway and not unmet.is_empty() { return unmet }
-  unmet + show.no_fit(brief, tallest, overfull, shop)
+  suggested = if tallest is some(mm) and not fits_anyway {
+    shop.readable_at_reach(mm)
+  } else {
+    none
+  }
+
+  if suggested is some(min_height)
+      and search.has_layout(Brief { ..brief, min_height }, shop.line_gap) {
+    return advice
+  }
+
+  shortages = search.shortages(brief, shop.line_gap, overfull, suggested)
+  unmet = show.unmet_heights(brief, shortages, shop)
+  if fits_anyway and not unmet.is_empty() { unmet } else { unmet + advice }
 }
 
 fn busy() -> Refusal {

@@ -31,3 +31,9 @@ pub fn Painter.reach_in_meters(self, height: Mm) -> Int {
 
   height / @mm_per_meter
 }
+
+// The least height that's readable from as many whole meters as this one is. Returns none if this
+// one doesn't read from even a meter.
+pub fn Painter.readable_at_reach(self, height: Mm) -> Mm? {
+  @readable_height(try Distance.of(1_000 * @reach_in_meters(height)))
+}

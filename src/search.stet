@@ -25,12 +25,6 @@ pub data Shortage { panel: Size, ranks: List<Rank> }
 // Returns a layout in each style that fits, without repeats. It's empty if the wording doesn't fit
 // even with every phrase at its least height, or if a set height is below that.
 pub fn propose(brief: Brief, line_gap: Extent) -> List<Layout> {
-  if brief.heights.any(
-    (rank, height) => height < least_height(rank, brief.min_height, brief.heights)
-  ) {
-    return []
-  }
-
   sections = sections_of(brief)
   var layouts = List<Layout>()
   for style in Style.all {
@@ -38,6 +32,13 @@ pub fn propose(brief: Brief, line_gap: Extent) -> List<Layout> {
   }
 
   layouts
+}
+
+// Whether `propose` would return any, without the work of making them large.
+pub fn has_layout(brief: Brief, line_gap: Extent) -> Bool {
+  sections = sections_of(brief)
+  parts = parts_of(brief, :balanced)
+  starts(brief).any(heights => all_fit(sections, parts, heights, line_gap))
 }
 
 // The greatest height, from `least` up, at which all of the wording fits.
@@ -58,8 +59,8 @@ pub fn overfull_panels(brief: Brief, line_gap: Extent) -> List<Size> {
   })
 }
 
-// Where the set heights leave too little room. A panel that's `overfull` anyway is tried at the
-// height that's `suggested` for it, so that a set height isn't blamed for that.
+// Where the set heights leave too little room. A panel that's `overfull` anyway is tried with the
+// least height at the `suggested` distance, so that a set height isn't blamed for that.
 pub fn shortages(
   brief: Brief,
   line_gap: Extent,
@@ -70,7 +71,7 @@ pub fn shortages(
   parts = parts_of(brief, :balanced)
   sections_of(brief).filter_map(section => {
     least = if overfull.has(section.panel) {
-      min(brief.min_height, suggested else brief.min_height)
+      suggested else brief.min_height
     } else {
       brief.min_height
     }
@@ -138,13 +139,20 @@ fn in_style(brief: Brief, sections: [Section], line_gap: Extent, style: Style) -
   Layout { blocks: sections.flat_map(section => section.place(brief, parts, heights, line_gap)) }
 }
 
-// The heights that the phrases may grow from, beginning with the least. Overlaps are rounded, so a
-// line can be narrower when it's a millimeter taller, and an exact fit has to try that too.
+// The heights that the phrases may grow from, beginning with the least. There are none if a set
+// height is below that.
 fn starts(brief: Brief) -> List<List<Mm>> {
+  if brief.heights.any(
+    (rank, height) => height < least_height(rank, brief.min_height, brief.heights)
+  ) {
+    return []
+  }
+
   least = brief.phrases.map(phrase => least_height(phrase.rank, brief.min_height, brief.heights))
   var found: List<List<Mm>> = [least]
   if not room.is_exact(brief) { return found }
 
+  // Overlaps are rounded, so a line can be narrower when it's a millimeter taller.
   for i, phrase in brief.phrases {
     taller = Mm.of(least[i] + 1) else continue
     if brief.heights.any((rank, set) => rank <= phrase.rank and set < taller) { continue }
