@@ -811,6 +811,17 @@ test "the height that's at fault is named, or both if they only fail together" {
     == ["! The surface has too little room for its wording with {blamed}."]
 }
 
+test "each height that's too much for a panel by itself is named" {
+  var conversation = side_by_side("1 Open", "2 Bar")
+  (height, blamed) = each(
+    (320, "importance 2 at 350 mm and importance 3 at 320 mm"),
+    (280, "importance 2 at 350 mm"),
+  )
+  held_up = "A more important phrase has to be at least as tall."
+  expect conversation.objections(["3 Fufu", "height 2 350", "height 3 {height}"])
+    == ["! Panel small has too little room for its wording with {blamed}. {held_up}"]
+}
+
 test "a height has to read from the road, even if the distance is changed afterward" {
   var conversation = chop_bar()
   _ = conversation.say(["height 2 80"])
