@@ -1,5 +1,5 @@
 // Judges which set heights a refusal names, by what the same customer is told for other orders.
-import random { Rng }
+import random
 import ./customers { Request }
 import ./dialogue { Dialogue }
 import ./painter { Painter }
@@ -47,4 +47,44 @@ test "a height is blamed exactly when the distance that's suggested isn't enough
   if is_offer(reply) { return }
   expect reply.last_items(1) == advice
   expect (reply == advice) == is_offer(verdict(Request { ..near, heights: far.heights }, shop))
+}
+
+// The importances that are named for too little room, by panel or surface.
+fn short_of_room(reply: [Text]) -> Map<Text, List<Int>> {
+  var named = Map<Text, List<Int>>()
+  for line in reply {
+    (place, rest) = line.cut_text(" has too little room for its wording with ")
+    heights = (rest else continue).split_text(" and ")
+    named[place] = heights.filter_map(height => number_after("importance ", height))
+  }
+
+  named
+}
+
+test "each place is refused the heights that it's refused one at a time" (
+  seed: u64,
+  has_panels: Bool,
+) {
+  set_time_limit(120s)
+  var rng = random.new(seed)
+  shop = customers.some_painter(edit rng)
+  plain = customers.some_request(edit rng, has_panels)
+  var request = copy plain, alone = Map<Text, List<Int>>()
+  for rank in Set.of(plain.phrases.map(phrase => phrase.rank)).keys().sorted() {
+    mm = 1 + rng.below(min(plain.width, plain.height) / [2, 8][rng.below(2)])
+    request.heights[rank] = mm
+    only = Request { ..plain, heights: Map.of_pairs([(rank, mm)]) }
+    for place, _ in short_of_room(verdict(only, shop)) { alone.get_or_insert(place, []).push(rank) }
+  }
+
+  named = short_of_room(verdict(request, shop))
+  for place, ranks in alone {
+    expect ranks.all(rank => named.get(place)?.has(rank) == true)
+  }
+
+  // Where a distance is suggested, it may have excused a height that was set alone.
+  if not is_offer(verdict(plain, shop)) { return }
+  for place, ranks in named {
+    expect if alone.get(place) is some(singly) { ranks == singly } else { ranks.size > 1 }
+  }
 }
