@@ -15,6 +15,7 @@ None.
 9. A height that I've set is chalked exactly, and is never quietly changed.
 10. An order with no height set gets the same layouts, marks, price and refusals as it did before heights could be set, except that square and curly brackets now count in a number.
 11. On a rectangle, a height that I've set is never refused for too little room if it fits, and no letter crosses my margin to make it fit.
+12. A refusal names each height that can't be given, and blames none if going to the suggested distance is enough.
 
 ## Other rules
 - Each phrase starts on a new line, and a line ends only at a space. Words are never hyphenated or squeezed.
@@ -25,7 +26,7 @@ None.
 - A lesser phrase doesn't grow by itself to fill a roomy panel. Each importance is a step smaller than the one before it, whether that one's height was set or chosen. So under OPEN at 300 mm, a lesser BAR gets at most 210 mm, unless a height is set that calls for more.
 - A less important phrase may be as tall as a more important one when both are at the least readable height, or when a set height calls for it.
 - No rule gives way to a set height. If one is too small for the road or the painter, taller than one that's set for a greater importance, or leaves too little room, no layout is offered. That's judged after `yes`, since any other answer may still change, and the height stays set.
-- Where there's too little room, the heights that are named are those that wouldn't fit even if no other were set. If they only fail together, each that bears on that panel is named. A panel or a surface whose wording doesn't fit anyway is judged at the distance that's suggested, and any other at the order's own.
+- Where there's too little room, every height is named that wouldn't fit in that panel, or on that surface, even if no other were set. If there's none, and they only fail together, each that bears on that panel is named. A panel or a surface whose wording doesn't fit anyway is judged at the distance that's suggested, and any other at the order's own.
 - If the whole order gets a layout at the distance that's suggested, no height is blamed, not even one that's too small for the road as it is.
 - `height 2 auto` is accepted even if importance 2 has no set height, so long as a phrase has that importance.
 - Within a panel, or on a surface that has none, lines run from top to bottom, one at each level. A line uses just one side of an obstacle, so it takes a panel on each side to letter both.

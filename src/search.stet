@@ -91,17 +91,21 @@ fn Section.blamed_ranks(
 ) -> List<Rank> {
   if @holds(parts, least, set, line_gap) { return [] }
 
-  // A height bears on this section if it's the least that one of the phrases here can have.
-  bearing = set.filter((rank, height) => {
+  alone = set.filter((rank, height) => {
+    only = Map.of_pairs([(rank, height)])
+    not @bearing(parts, least, only).is_empty() and not @holds(parts, least, only, line_gap)
+  })
+
+  (if alone.is_empty() { @bearing(parts, least, set) } else { alone }).keys().sorted()
+}
+
+// A height bears on this section if it's the least that one of the phrases here can have.
+fn Section.bearing(self, parts: [Part], least: Mm, set: Map<Rank, Mm>) -> Map<Rank, Mm> {
+  set.filter((rank, height) => {
     parts[@start..@end].any(
       part => part.phrase.rank <= rank and least_height(part.phrase.rank, least, set) == height
     )
   })
-
-  alone = bearing.filter(
-    (rank, height) => not @holds(parts, least, Map.of_pairs([(rank, height)]), line_gap)
-  )
-  (if alone.is_empty() { bearing } else { alone }).keys().sorted()
 }
 
 // Whether this section's phrases fit at their least heights.
