@@ -33,8 +33,6 @@ pub fn Brief.area(self, panel: Size) -> Rect {
   }
 }
 
-pub fn Brief.without_heights(self) -> Brief { Brief { ..self, heights: Map() } }
-
 // The answers so far.
 pub data Draft {
   outline: Outline? = none,

@@ -15,7 +15,7 @@ import ./panel
 import ./phrase
 import ./refusal { Refusal }
 import ./road { Road }
-import ./search
+import ./search { Advice }
 import ./show
 
 table Topic | question: Str {
@@ -230,10 +230,7 @@ fn Dialogue.confirm_spelling(edit self, shop: Painter) -> Text {
 }
 
 fn why_no_layout(brief: Brief, shop: Painter) -> Text {
-  // This advice has to be good even for a customer who then hands the heights back.
-  plain = brief.without_heights()
-  tallest = search.tallest_even_height(plain, shop.line_gap, shop.least_height)
-  overfull = search.overfull_panels(plain, shop.line_gap)
+  Advice { tallest, overfull } = search.advise(brief, shop.line_gap, shop.least_height)
   advice = show.no_fit(brief, tallest, overfull, shop)
 
   // The set heights are judged by the least height at the distance that the advice gives.

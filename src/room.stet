@@ -83,10 +83,10 @@ pub fn Room.fits(self, row: Int, count: Int, width: Int) -> Bool {
 // The first row, going down from `from`, at which such a run fits. A run that doesn't fit gains
 // nothing until it leaves a band behind.
 pub fn Room.first_fit(self, from: Int, count: Int, width: Int) -> Int? {
-  var row = from
-  while row + count <= @row_count() {
-    if @fits(row, count, width) { return row }
-    row = @bands[@band_of[row]].end
+  for first in Int(try @band_of.get(from))..@bands.size {
+    row = max(from, @bands[first].start)
+    last = try @band_of.get(row + count - 1)
+    if @widest[first][last - first] >= width { return row }
   }
 
   none

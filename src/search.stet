@@ -22,6 +22,10 @@ data Section { panel: Size, start: Size, end: Size, space: Room? }
 // A panel, or a surface that has none, with too little room for the set heights of these ranks.
 pub data Shortage { panel: Size, ranks: List<Rank> }
 
+// The greatest height at which all of the wording fits, and the panels whose phrases don't at the
+// least readable one. A surface with no panels counts as panel 0.
+pub data Advice { tallest: Mm?, overfull: List<Size> }
+
 // Returns a layout in each style that fits, without repeats. It's empty if the wording doesn't fit
 // even with every phrase at its least height, or if a set height is below that.
 pub fn propose(brief: Brief, line_gap: Extent) -> List<Layout> {
@@ -41,22 +45,20 @@ pub fn has_layout(brief: Brief, line_gap: Extent) -> Bool {
   starts(brief).any(heights => all_fit(sections, parts, heights, line_gap))
 }
 
-// The greatest height, from `least` up, at which all of the wording fits.
-pub fn tallest_even_height(brief: Brief, line_gap: Extent, least: Mm) -> Mm? {
-  sections = sections_of(brief)
+// Tries heights from `least` up. It goes by the order with no height set, so that it's still good
+// advice if the customer hands them back.
+pub fn advise(brief: Brief, line_gap: Extent, least: Mm) -> Advice {
+  sections = sections_of(Brief { ..brief, heights: Map() })
   parts = parts_of(brief, :balanced)
-  largest(least, brief.outline.height, height => {
+  tallest = largest(least, brief.outline.height, height => {
     all_fit(sections, parts, List.filled(parts.size, height), line_gap)
   })
-}
 
-// The panels whose phrases don't fit at the least readable height. A surface with none counts as
-// panel 0.
-pub fn overfull_panels(brief: Brief, line_gap: Extent) -> List<Size> {
-  parts = parts_of(brief, :balanced)
-  sections_of(brief).filter_map(section => {
+  overfull = sections.filter_map(section => {
     if section.holds(parts, brief.min_height, Map(), line_gap) { none } else { section.panel }
   })
+
+  Advice { tallest, overfull }
 }
 
 // Where the set heights leave too little room. A panel that's `overfull` anyway is tried with the

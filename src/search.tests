@@ -33,10 +33,10 @@ test "a long telephone number doesn't hold down the name" {
 test "wording that can't be read from the road gets no layout" {
   brief = samples.brief_of("rectangle 400 300", 50, [], ["1 +233 24 412 3456"])
   expect propose(brief, 200).is_empty()
-  tallest = tallest_even_height(brief, 200, 10) else panic("it fits at some height")
+  tallest = advise(brief, 200, 10).tallest else panic("it fits at some height")
   expect not propose(Brief { ..brief, min_height: tallest }, 200).is_empty()
   expect propose(Brief { ..brief, min_height: tallest + 1 }, 200).is_empty()
-  expect tallest_even_height(brief, 200, tallest + 1) is none
+  expect advise(brief, 200, tallest + 1).tallest is none
 }
 
 // ## Set heights
