@@ -83,6 +83,18 @@ test "a cramped name doesn't hold down what comes after a set height" {
   expect heights_in(found) == [300, 300, 210]
 }
 
+test "on another shape, a set height loses no more than a row for each line and gap" (
+  height: Side,
+  gaps: Tenths,
+) {
+  set_time_limit(120s)
+  lines = List<Str>.filled(gaps + 1, "1 I")
+  needed = lines.size * height + gaps * height.ceil_div(5)
+  wall = 100 + (needed * 400).ceil_div(400 - lines.size - gaps)
+  plain = samples.brief_of("corners 0,0 2m,0 2m,{wall} 0,{wall}", 50, [], lines)
+  expect not propose(Brief { ..plain, heights: Map.of_pairs([(1, height)]) }, 200).is_empty()
+}
+
 // The board is just wide enough for the name, which is a little taller than the phrase under it.
 test "on a rectangle, handing one height back doesn't lose the layout for another" {
   set_time_limit(120s)

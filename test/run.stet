@@ -27,6 +27,10 @@ fn main() {
         check_order(port, largest_order(surface) + panels + heights, letters: 20 * 100)
         Console.print("the largest order took {Clock.monotonic() - started}")
       }
+
+      started = Clock.monotonic()
+      check_refusal(port, largest_order(surface) + panels + too_tall)
+      Console.print("refusing it took {Clock.monotonic() - started}")
     }
   }
 
@@ -68,6 +72,20 @@ fn some_heights() -> Text {
   answers + "done\n"
 }
 
+// Every other importance is set, which leaves the most choices for the rest, and a distance has to
+// be suggested too.
+const too_tall = """
+  change wording
+  height 2 9m
+  height 4 8m
+  height 6 7m
+  height 8 6m
+  change distance
+  1000
+  done
+
+  """
+
 // An outline with 100 corners, nearly all of them on long teeth.
 fn comb() -> Text {
   teeth =
@@ -75,16 +93,28 @@ fn comb() -> Text {
   "corners 0,0 100000,0 {teeth.join(" ")}"
 }
 
-// Gives the answers and confirms the first layout.
-fn check_order(port: net.Port, answers: Str, letters: Int) {
+// Gives the answers, confirms the first layout if there is one, and returns all of the replies.
+fn converse(port: net.Port, answers: Str) -> Text {
   client = net.connect("127.0.0.1", port)
   client.add("{answers}yes\n1\nquit\n".bytes)
   var received = List<u8>()
   while client.next() is some(bytes) { received.extend(bytes) }
 
-  transcript = received.utf8_lossy()
+  received.utf8_lossy()
+}
+
+fn check_order(port: net.Port, answers: Str, letters: Int) {
+  transcript = converse(port, answers)
   if transcript.contains("\n! ")
       or not transcript.contains(" for {letters.with_commas()} letters: ") {
     panic("the order wasn't priced: {transcript.last_bytes(500)}")
+  }
+}
+
+fn check_refusal(port: net.Port, answers: Str) {
+  transcript = converse(port, answers)
+  if not transcript.contains("importance 8 at 6000 mm")
+      or not transcript.contains("which read from") {
+    panic("the order wasn't told why it has no layout: {transcript.last_bytes(500)}")
   }
 }
