@@ -7,7 +7,7 @@ A TCP dialogue that fits a customer's wording onto a hand-painted sign. It asks 
 Then connect with any line-based client, such as `nc 127.0.0.1 9000`. There's no sign-in, and nothing is saved.
 
 ## The dialogue
-Each answer is one line of UTF-8. Each reply ends with a question, as `? topic: …`, and a refusal begins with `! `. These answers make a whole order:
+Each answer is one line of UTF-8. Each reply ends with a question, as `? topic: …`, and a refusal begins with `! `. You have an hour to begin each answer, and an hour to finish it. These answers make a whole order:
 
 | Question | Answers | |
 |-|-|-|
@@ -39,7 +39,9 @@ After `yes` come the layouts, and after `1` the marks and the price. In part:
     Labor: 2 h 32 min for 17 letters: GHS 88.67
     Total: GHS 126.67
 
-Lengths are in millimeters unless they end in `cm`, `m`, `in` or `ft`, and positions are from the left and the top. A rise, a corner's X or Y, a letter height, or an obstacle's or a panel's measurement from 1 to 19 is refused without a unit, so write `2m` or `12mm`. A 0 needs none, and a bare 20 or more is millimeters. At any time you can type `help`, `show`, `letters`, `change TOPIC`, `new` or `quit`. In a list, `remove 2` takes out an item, and `replace 2 1 New words` corrects a phrase.
+Lengths are in millimeters unless they end in `cm`, `m`, `in` or `ft`, and positions are from the left and the top. A rise, a corner's X or Y, a letter height, or an obstacle's or a panel's measurement from 1 to 19 is refused without a unit, so write `2m` or `12mm`. A 0 needs none, and a bare 20 or more is millimeters. **A bare margin is always millimeters,** however small, so a margin of `2` lets letters come within 2 mm of the edge. For inches, write `2in`.
+
+At any time you can type `help`, `show`, `letters`, `change TOPIC`, `new` or `quit`. In a list, `remove 2` takes out an item, and `replace 2 1 New words` corrects a phrase.
 
 An order may have sides of up to 100 m, 100 corners, 50 obstacles, 8 panels, and 20 phrases of 200 letters each.
 
@@ -53,6 +55,8 @@ The program chooses each height unless you set it. At the wording question, `hei
 A set height is never changed to make it fit. After `yes`, no layout is offered if a height is too small for the road or the painter, is above one that's set for a greater importance, or leaves too little room. Each reason has a line, and `change wording` takes you back to the heights:
 
     ! Panel small has too little room for its wording with importance 2 at 350 mm.
+
+Every height that's too much for a panel or the surface by itself is named there. But if the refusal suggests a distance, and the whole order gets a layout at that distance, no height is blamed.
 
 ### How closely the wording is fitted
 On a `rectangle`, with or without obstacles and panels, an order with a set height gets a layout whenever its lines fit to the millimeter. The margin, the gap between lines and the room for a phrase's accents and tails all count.
@@ -76,6 +80,8 @@ Panels say which words go where, as on a shop front with a board over its shutte
 - Replacing or removing a phrase moves nothing. `remove 2` at the panels question moves that panel's phrases to the one before it, or else to the one after. With no panel left, the whole surface is used again.
 
 Each panel's phrases run from top to bottom, centered in the room that they have there, and keep the margin from its edges. Heights are judged across the whole sign. If the wording doesn't fit, each panel that has too little room is named.
+
+**Only the margin keeps apart the words of panels that touch,** so a small one can let them run together, and two telephone numbers can then read as one. Use a wider margin, or leave a space between the panels.
 
 Wherever the phrases are listed, each is followed by its panel, as in `[panel left]`. The sketch shows level lines side by side. The chalk sheet has a heading such as `Panel: left` before each lettered panel's lines, and positions are still from the surface's left and top. There's one price for the whole sign.
 
@@ -140,8 +146,9 @@ src/harm.stet states these rules.
 - Reading the answers: splitting a line into words, telling which command it is, reading lengths and `height`, asking for a missing unit, turning a shape into edges that lie inside its curve, and finding each letter and its gap in the painter's file.
 - Keeping the answers: that each one goes into the order as it was read and stays there, that `remove` and `replace` take just the obstacle or phrase that's named, and that a refused answer changes nothing.
 - That a good panel or `put` is accepted, which panel gets a new or replaced phrase or those of a removed panel, and which panels are named as too full.
-- That the other phrases are made large around a set height, and which heights and panels are named when one can't be given.
+- That the other phrases are made large around a set height, and which heights and panels are named when one can't be given. src/blame.tests compares generated refusals with the replies for each height alone, and at the suggested distance.
+- The hour that a customer has to begin an answer, and to finish it.
 - That a slash where digits are parted is really between two numbers, and not inside one of several. The ways to write a number that can still be broken are listed above.
 - That a layout is found when one fits, within the limits above and in NOTES.md, and that the check accepts a good one. For set heights on a rectangle, the search is compared with src/model.tests, which works in plain millimeters. That lines are centered, and that a cramped panel holds down no more important phrase.
 - All that's printed, and passing the area on to the price. src/printed.tests takes generated painters and orders, with and without panels and set heights, through the dialogue, and reads the table of marks back for each layout on offer. The table has to keep the rules for what the customer typed, and agree with the sketch and the summary that had its number, and with the price.
-- test/run.stet runs the largest orders, with and without panels and set heights, and 100 customers at once, through the built server.
+- test/run.stet runs the largest orders, with and without panels and set heights, their refusals, and 100 customers at once, through the built server.
