@@ -1,14 +1,13 @@
 // Judges which set heights a refusal names, by what the same customer is told for other orders.
 import random
+import ./conversations/helpers { after_request }
 import ./customers { Request }
-import ./dialogue { Dialogue }
 import ./painter { Painter }
 
 // The reply to `yes`, without its question.
 fn verdict(request: Request, shop: Painter) -> List<Text> {
-  var conversation = Dialogue.new()
-  for answer in customers.answers(request) { _ = conversation.reply_to(answer, shop) }
-  conversation.reply_to("yes", shop)
+  after_request(request, shop)
+    .say(["yes"])
     .lines()
     .filter(line => not line.starts_with("? "))
     .map(line => copy line)

@@ -1,31 +1,15 @@
+import ./conversations/helpers { after, asked, Conversation }
 import ./geometry { Rect }
 import ./layout { Block, Layout }
 import ./length { Mm }
 import ./samples
 
-// Gives the answers in turn, and returns the reply to the last one.
-fn Dialogue.say(edit self, answers: [Str]) -> Text {
-  shop = samples.shop()
-  var reply = ""
-  for answer in answers { reply = @reply_to(answer, shop) }
-  reply
-}
-
-fn after(answers: [Str]) -> Dialogue {
-  var conversation = Dialogue.new()
-  _ = conversation.say(answers)
-  conversation
-}
-
-// The word that names the question at the end of a reply.
-fn asked(reply: Str) -> Text {
-  question = reply.lines().last()?.strip_prefix("? ") else panic("the reply asks nothing")
-  question.cut(':').0
-}
+// Lets the tests in other files see the layouts themselves.
+pub fn order_in(dialogue: Dialogue) -> read Order { dialogue.order }
 
 test "the questions come in order, and the answers are shown back" {
-  var conversation = Dialogue.new()
-  expect asked(conversation.greeting()) == "surface"
+  expect asked(Dialogue.new().greeting()) == "surface"
+  var conversation = after([])
   expect asked(conversation.say(["Rectangle 4m 3m"])) == "margin"
   expect asked(conversation.say(["5cm"])) == "obstacles"
   expect asked(conversation.say(["roller shutter 600 900 1800 2100"])) == "obstacles"
@@ -103,7 +87,7 @@ test "a small rise or corner is refused until it has a unit" {
     ("corners 0,0 3m,0 3m,2m 2,1m 0,2m", "corners 0,0 3m,0 3m,2m 2m,1m 0,2m"),
     ("corners 0,0 3m,0 3m,2m 2m,19 0,2m", "corners 0,0 3m,0 3m,2m 2m,20 0,2m"),
   )
-  var conversation = Dialogue.new()
+  var conversation = after([])
   refusal = conversation.say([bare])
   expect refusal.starts_with("! ") and refusal.contains("a unit") and asked(refusal) == "surface"
   expect conversation.say([with_unit]).starts_with("Surface:")
@@ -111,7 +95,7 @@ test "a small rise or corner is refused until it has a unit" {
 
 test "the margin and the distance need no unit, however small" {
   expect after(["rectangle 3m 1m", "2", "done", "2"])
-    .reply_to("show", samples.shop())
+    .say(["show"])
     .contains("Margin: 2 mm\nDistance: 2 m,")
 }
 
@@ -137,7 +121,7 @@ test "there's a limit on obstacles" {
   expect conversation.say(["nail 0 0 9mm 9mm"]).starts_with("! The most is 50 obstacles.")
 }
 
-expect after([]).reply_to("letters", samples.shop()).starts_with("The painter has A B C ")
+expect after([]).say(["letters"]).starts_with("The painter has A B C ")
 
 const board: [Str] = ["rectangle 2400 1200", "50", "done", "20"]
 
@@ -173,7 +157,7 @@ test "there's a limit on phrases" {
 
 // ## Confirming
 
-fn at_spelling() -> Dialogue { after(board + ["1 Chop Bar", "2 Call 024 412 3456", "done"]) }
+fn at_spelling() -> Conversation { after(board + ["1 Chop Bar", "2 Call 024 412 3456", "done"]) }
 
 test "the spelling is confirmed first, and then a layout" {
   var conversation = at_spelling()
@@ -190,14 +174,14 @@ test "the spelling is confirmed first, and then a layout" {
   offer = conversation.say(["YES"])
   expect offer.starts_with("Layout 1\n") and asked(offer) == "layout"
   expect conversation.say([each("yes", "0", "4", "-9223372036854775808")]).starts_with("! ")
-  expect conversation.order.stage is :choosing(_)
+  expect conversation.order().stage is :choosing(_)
 
-  :choosing(layouts) = copy conversation.order.stage else panic("it's offering layouts")
+  :choosing(layouts) = copy conversation.order().stage else panic("it's offering layouts")
   marks = conversation.say(["2"])
-  expect marks.starts_with(chalk.sheet(conversation.order.brief(), layouts[1]))
+  expect marks.starts_with(chalk.sheet(conversation.order().brief(), layouts[1]))
     and asked(marks) == "next"
   expect conversation.say(["show"]).ends_with(marks)
-  expect conversation.order.stage == :confirmed(layouts[1])
+  expect conversation.order().stage == :confirmed(layouts[1])
 }
 
 test "a wrong spelling goes back to the wording" {
@@ -234,15 +218,9 @@ test "when the wording doesn't fit, the distance that's suggested works" {
 
 // ## Arches
 
-// The layouts that are offered for these answers.
-fn offered(answers: [Str]) -> List<Layout> {
-  :choosing(layouts) = after(answers + ["done", "yes"]).order.stage else panic("none is offered")
-  layouts
-}
-
 // The rectangles that are chalked for CHOP BAR, in each layout.
 fn chop_bar_on(surface: Str) -> List<List<Rect>> {
-  offered([surface, "25", "done", "10", "1 Chop Bar"]).map(found => {
+  after([surface, "25", "done", "10", "1 Chop Bar"]).lay_out().map(found => {
     marks = found.blocks[0].lines.flat_map(line => line.marks)
     marks.filter(mark => not mark.letter.is_space()).map(mark => mark.rect)
   })
@@ -285,7 +263,8 @@ test "an arch that hardly rises gets a layout" {
 
 // The lines of each layout that's offered on a tall, narrow board.
 fn lines_on_post(wording: Str) -> List<List<Text>> {
-  offered(["rectangle 1000 6000", "10", "done", "1", "1 {wording}"])
+  after(["rectangle 1000 6000", "10", "done", "1", "1 {wording}"])
+    .lay_out()
     .map(found => { found.blocks[0].lines.map(line => line.text()) })
 }
 
@@ -309,27 +288,25 @@ test "a line may still end at a star between words, before a number, and after a
     == [["024 412 3456,", "020 811 2233"], ["024 412 3456, 020 811 2233"]]
 }
 
-// The spelling step and the layouts, on a tall board, from a painter who has every bracket.
-fn with_brackets(wording: Str) -> (Text, Text) {
-  shop = samples.shop_with_brackets()
-  var conversation = after(["rectangle 1m 2m", "50", "done", "5"])
-  _ = conversation.reply_to("1 {wording}", shop)
-  (conversation.reply_to("done", shop), conversation.reply_to("yes", shop))
-}
+const tall_board: [Str] = ["rectangle 1m 2m", "50", "done", "5"]
 
 test "a number with square or curly brackets stays on one line" {
   number = each("[024] 412 3456", "\{024} 412 3456", "+233 [0] 24 412 3456")
-  (spelling, offer) = with_brackets(number)
-  expect spelling.contains("\nThis stays on one line: {number}\n")
+  var conversation = after(tall_board + ["1 {number}"], samples.shop_with_brackets())
+  expect conversation.say(["done"]).contains("\nThis stays on one line: {number}\n")
+  offer = conversation.say(["yes"])
   expect offer.starts_with("Layout 1\n") and offer.count("\n  {number}  (") == offer.count("Layout")
 }
 
-expect with_brackets("[Chop] [Bar]").1.contains("\n  [CHOP] | [BAR]  (")
+test "a line may still end between words in square brackets" {
+  var conversation = after(tall_board + ["1 [Chop] [Bar]"], samples.shop_with_brackets())
+  expect conversation.say(["done", "yes"]).contains("\n  [CHOP] | [BAR]  (")
+}
 
 // ## Panels
 
 // A shop front with a board over its shutter and a pier on each side, at the panels question.
-fn front() -> Dialogue {
+fn front() -> Conversation {
   var conversation = after(["rectangle 5m 3m", "80", "shutter 1500 800 2000 2200", "done", "50"])
   _ = conversation.say(["1 God is Able Chop Bar", "2 024 412 3456"])
   for dish in "Fufu Banku Kenkey Waakye Jollof Tilapia Goat Chicken Beans Eggs".words() {
@@ -343,13 +320,13 @@ fn front() -> Dialogue {
 }
 
 // The first letter of each phrase's panel, as `show` lists them.
-fn Dialogue.placement(edit self) -> Text {
+fn Conversation.placement(edit self) -> Text {
   listed = @say(["show"]).lines().filter(line => line.starts_with("Phrase "))
   listed.map(line => copy (line.cut_text("  [panel ").1 else "-")[..1]).join("")
 }
 
 test "the help explains panels" {
-  reply = after([]).reply_to("help", samples.shop())
+  reply = after([]).say(["help"])
   expect reply.contains("change panels") and reply.contains("put NUMBER NAME")
 }
 
@@ -437,7 +414,7 @@ test "a phrase isn't put out of order, or where there's no such phrase or panel"
   expect conversation.say(["show"]) == before
 }
 
-expect after(board + ["1 Bar"]).reply_to("put 1 top", samples.shop()).starts_with("! No panel")
+expect after(board + ["1 Bar"]).say(["put 1 top"]).starts_with("! No panel")
 
 test "a phrase takes later ones along only to keep them in order, and then stays put" {
   var conversation = front()
@@ -468,13 +445,6 @@ test "a removed panel's phrases go to the one before it, or else to the one afte
   )
   _ = conversation.say(answers.split(';').list())
   expect conversation.placement() == placement
-}
-
-// Ends the list that's open and confirms the spelling. Returns the layouts, and expects some.
-fn Dialogue.lay_out(edit self) -> List<Layout> {
-  expect @say(["done", "yes"]).starts_with("Layout 1\n")
-  :choosing(layouts) = copy @order.stage else panic("none is offered")
-  layouts
 }
 
 // The smallest rectangle around all of these phrases' letters.
@@ -586,7 +556,7 @@ test "heights are judged across the sign, but a cramped panel holds down no grea
 }
 
 // An oval in two halves, at the panels question, with both of its phrases in the west.
-fn halved_oval() -> Dialogue {
+fn halved_oval() -> Conversation {
   after([
     "oval 3000 1500",
     "30",
@@ -635,7 +605,7 @@ test "an empty panel stays bare, even if it has no room for a letter" {
 // ## Set heights
 
 // A board with a name and a number, at the wording question.
-fn chop_bar() -> Dialogue {
+fn chop_bar() -> Conversation {
   after(["rectangle 3m 1m", "50", "done", "20", "1 Chop Bar", "2 024 412 3456"])
 }
 
@@ -645,12 +615,12 @@ fn size_of(found: Layout, index: Size) -> (Int, Int) {
   (box.bottom - box.top, box.right - box.left)
 }
 
-fn Dialogue.listed_heights(edit self) -> List<Text> {
+fn Conversation.listed_heights(edit self) -> List<Text> {
   @say(["show"]).lines().filter_map(line => copy try line.strip_prefix("Height of importance "))
 }
 
 test "the help explains heights" {
-  reply = after([]).reply_to("help", samples.shop())
+  reply = after([]).say(["help"])
   expect reply.contains("height IMPORTANCE LENGTH") and reply.contains("height IMPORTANCE auto")
 }
 
@@ -706,7 +676,7 @@ test "the word height can still be painted, or name a panel" {
   expect conversation.listed_heights().is_empty()
 }
 
-fn Dialogue.is_laid_out_as_usual(edit self) -> Bool {
+fn Conversation.is_laid_out_as_usual(edit self) -> Bool {
   var usual = chop_bar()
   layouts = @lay_out()
   layouts == usual.lay_out() and layouts.map(found => found.blocks[1].height) == [327, 225, 295]
@@ -751,7 +721,7 @@ test "after a height is set, both are confirmed again" {
 }
 
 // Two phrases, in a small panel and a big one, at the wording question.
-fn side_by_side(first: Str, second: Str) -> Dialogue {
+fn side_by_side(first: Str, second: Str) -> Conversation {
   panels = ["change panels", "small 0 0 1000 400", "big 1000 0 2000 1000", "done"]
   after(["rectangle 3m 1m", "50", "done", "10"] + panels + [first, second, "put 2 big"])
 }
@@ -769,10 +739,10 @@ test "a set height can fill a roomy panel" {
 }
 
 // Gives these answers at the wording question, and returns why no layout is then offered.
-fn Dialogue.objections(edit self, answers: [Str]) -> List<Text> {
+fn Conversation.objections(edit self, answers: [Str]) -> List<Text> {
   expect not @say(answers).starts_with("! ")
   reply = @say(["done", "yes"])
-  expect asked(reply) == "next" and @order.stage == :choosing([])
+  expect asked(reply) == "next" and @order().stage == :choosing([])
   lines = reply.lines()
   lines[..lines.size - 1].map(line => copy line)
 }
@@ -897,7 +867,7 @@ test "a set height can fill the room above a shutter to the millimeter" {
 }
 
 // A wall with these phrases and then twelve dishes in six-inch letters, at the wording question.
-fn menu(wall_height: Int, phrases: [Str], rank: Int) -> Dialogue {
+fn menu(wall_height: Int, phrases: [Str], rank: Int) -> Conversation {
   var conversation = after(["rectangle 2000 {wall_height}", "50", "done", "20"] + phrases)
   for dish in "Fufu Banku Kenkey Waakye Jollof Tilapia Goat Chicken Beans Eggs Rice Yam".words() {
     _ = conversation.say(["{rank} {dish}"])
@@ -984,11 +954,11 @@ test "any line at any question gets a reply that ends with a question" (line: Te
   answers = board + ["1 Bar", "done", "yes", "1"]
   var conversation = after(answers.first_items(given % 9))
   reply = conversation.say([line])
-  expect conversation.is_over or not asked(reply).is_empty()
+  expect conversation.is_over() or not asked(reply).is_empty()
 }
 
 test "so does any line at the panels question" (line: Text) {
   var conversation = front()
   reply = conversation.say([line])
-  expect conversation.is_over or not asked(reply).is_empty()
+  expect conversation.is_over() or not asked(reply).is_empty()
 }

@@ -2,8 +2,8 @@
 // the replies back, and judge them by the customer's answers and the painter's figures alone.
 import random
 import unicode
+import ./conversations/helpers { after_request }
 import ./customers { Request, Wording }
-import ./dialogue { Dialogue }
 import ./model
 import ./painter { Painter }
 import ./samples
@@ -60,14 +60,12 @@ test "a customer who takes the distance that's suggested is offered a layout" (
   has_panels: Bool,
 ) {
   set_time_limit(120s)
-  var rng = random.new(seed), conversation = Dialogue.new()
+  var rng = random.new(seed)
   shop = customers.some_painter(edit rng)
   request = Request { ..customers.some_request(edit rng, has_panels), meters: 1_000 }
-  for answer in customers.answers(request) { _ = conversation.reply_to(answer, shop) }
-
-  advice = conversation.reply_to("yes", shop).cut_text("which read from ").1 else return
-  for answer in ["change distance", advice.cut(' ').0] { _ = conversation.reply_to(answer, shop) }
-  expect conversation.reply_to("yes", shop).starts_with("Layout 1")
+  var conversation = after_request(request, shop)
+  advice = conversation.say(["yes"]).cut_text("which read from ").1 else return
+  expect conversation.say(["change distance", advice.cut(' ').0, "yes"]).starts_with("Layout 1")
 }
 
 test "on a rectangle, the tallest height that fits is given, and a millimeter more isn't" (
@@ -110,16 +108,12 @@ fn check_order(
 
 // Confirms each layout that's offered in turn, and returns what was chalked for it.
 fn check_request(request: Request, shop: Painter) -> List<List<Ruled>> {
-  var conversation = Dialogue.new(), spelling = ""
-  for answer in customers.answers(request) {
-    spelling = conversation.reply_to(answer, shop)
-    expect not spelling.starts_with("! ")
-  }
-
+  var conversation = after_request(request, shop)
+  spelling = conversation.last_reply
   expect spelling.lines().filter_map(line => line.strip_prefix("    ")?.trim()).join("\n")
     == request.phrases.map(phrase => painted(phrase.parts.join(" ")) + tag(phrase)).join("\n")
 
-  offer = conversation.reply_to("yes", shop)
+  offer = conversation.say(["yes"])
   count = offer.lines().count(line => line.starts_with("Layout "))
   if count == 0 and not offer.starts_with("! The wording doesn't fit") {
     check_objection(offer, request, shop)
@@ -128,12 +122,12 @@ fn check_request(request: Request, shop: Painter) -> List<List<Ruled>> {
   expect (count == 0) == offer.starts_with("! ")
   List.filled_by(count, i => {
     var chosen = copy conversation
-    reply = chosen.reply_to("{i + 1}", shop)
+    reply = chosen.say(["{i + 1}"])
     sign = read_marks(reply)
     check_rules(sign, request, shop)
     check_offer(shown_under(i + 1, offer), sign, request, shop)
     check_price(reply, sign, shop)
-    expect chosen.reply_to("show", shop).ends_with(reply)
+    expect chosen.say(["show"]).ends_with(reply)
     sign
   })
 }
