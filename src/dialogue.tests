@@ -1,7 +1,6 @@
 import ./conversations/helpers { after, asked, Conversation }
 import ./geometry { Rect }
 import ./layout { Block, Layout }
-import ./length { Mm }
 import ./samples
 
 // Lets the tests in other files see the layouts themselves.
@@ -157,11 +156,13 @@ test "there's a limit on phrases" {
 
 // ## Confirming
 
-fn at_spelling() -> Conversation { after(board + ["1 Chop Bar", "2 Call 024 412 3456", "done"]) }
+// A board with a name and a number to call, at the wording question.
+fn call_us() -> Conversation { after(board + ["1 Chop Bar", "2 Call 024 412 3456"]) }
 
 test "the spelling is confirmed first, and then a layout" {
-  var conversation = at_spelling()
-  expect conversation.say([""]) == """
+  var conversation = call_us()
+  spelling = conversation.say(["done"])
+  expect spelling == """
     Please read this slowly. It's exactly what will be painted.
         CHOP BAR
         CALL 024 412 3456
@@ -169,6 +170,7 @@ test "the spelling is confirmed first, and then a layout" {
     ? spelling: Is every letter right? Type yes or no.
 
     """
+  expect conversation.say([""]) == spelling
   expect conversation.say(["1"]).starts_with("! ")
 
   offer = conversation.say(["YES"])
@@ -185,21 +187,25 @@ test "the spelling is confirmed first, and then a layout" {
 }
 
 test "a wrong spelling goes back to the wording" {
-  var conversation = at_spelling()
-  expect asked(conversation.say(["no"])) == "wording"
+  var conversation = call_us()
+  expect asked(conversation.say(["done", "no"])) == "wording"
   expect conversation.say(["replace 1 1 Spot", "done"]).contains("    SPOT\n")
 }
 
-test "after any change, both are confirmed again" {
-  var conversation = at_spelling()
-  _ = conversation.say(["yes", "1"])
-  change = each(
-    "change surface;oval 3m 2m",
-    "change margin;60",
-    "change obstacles;lamp 0 0 9mm 9mm;done",
-    "change distance;10",
-    "change wording;remove 2;done",
+test "after any change, the spelling and the layout are both confirmed again" {
+  (order, change) = each(
+    (call_us(), "change surface;oval 3m 2m"),
+    (call_us(), "change margin;60"),
+    (call_us(), "change obstacles;lamp 0 0 9mm 9mm;done"),
+    (call_us(), "change distance;10"),
+    (call_us(), "change wording;remove 2;done"),
+    (front(), "change panels;top 0 0 5000 750;done"),
+    (front(), "change panels;put 8 left;done"),
+    (front(), "change wording;put 7 right;done"),
+    (chop_bar(), "change wording;height 2 150;done"),
   )
+  var conversation = copy order
+  expect conversation.say(["done", "yes", "1"]).contains("GHS")
   expect asked(conversation.say(change.split(';').list())) == "spelling"
   expect conversation.say(["1"]).starts_with("! ")
   expect asked(conversation.say(["yes"])) == "layout"
@@ -529,30 +535,18 @@ test "with its last panel removed, the front is one surface again" {
   )
 }
 
-test "after a panel is changed or a phrase is moved, both are confirmed again" {
-  var conversation = front()
-  _ = conversation.say(["done", "yes", "1"])
-  change =
-    each("change panels;top 0 0 5000 750", "change panels;put 8 left", "change wording;put 7 right")
-  expect asked(conversation.say(change.split(';').list() + ["done"])) == "spelling"
-  expect conversation.say(["1"]).starts_with("! ")
-  expect asked(conversation.say(["yes"])) == "layout"
-}
-
-// The heights of two phrases in each layout, with the first in a small panel and the second in a
-// big one.
-fn heights_side_by_side(first: Str, second: Str) -> List<(Mm, Mm)> {
-  var conversation = after(["rectangle 3m 1m", "50", "done", "10", first, second, "done"])
-  _ = conversation.say(["change panels", "small 0 0 1000 400", "big 1000 0 2000 1000", "put 2 big"])
-  conversation.lay_out().map(found => (found.blocks[0].height, found.blocks[1].height))
-}
-
 test "heights are judged across the sign, but a cramped panel holds down no greater phrase" {
-  expect heights_side_by_side("1 Open", "2 Bar")
-    .all(((open, bar)) => 290 <= open <= 300 and bar <= open)
-  expect heights_side_by_side("1 Open", "1 Bar")
-    .all(((open, bar)) => 290 <= open <= 300 and bar == open)
-  expect heights_side_by_side("2 Open", "1 Bar").all(((open, bar)) => open <= 300 and bar > 800)
+  for found in side_by_side("1 Open", "2 Bar").lay_out() {
+    expect 290 <= found.blocks[0].height <= 300 and found.blocks[1].height <= found.blocks[0].height
+  }
+
+  for found in side_by_side("1 Open", "1 Bar").lay_out() {
+    expect 290 <= found.blocks[0].height <= 300 and found.blocks[1].height == found.blocks[0].height
+  }
+
+  for found in side_by_side("2 Open", "1 Bar").lay_out() {
+    expect found.blocks[0].height <= 300 and found.blocks[1].height > 800
+  }
 }
 
 // An oval in two halves, at the panels question, with both of its phrases in the west.
@@ -711,13 +705,6 @@ test "auto hands a height back, whether or not it was set" {
   if each(true, false) { _ = conversation.say(["height 2 150"]) }
   expect conversation.say(["height 2 Auto"]).starts_with("Phrase 1,")
   expect conversation.is_laid_out_as_usual()
-}
-
-test "after a height is set, both are confirmed again" {
-  var conversation = chop_bar()
-  expect conversation.say(["done", "yes", "1"]).contains("GHS")
-  expect asked(conversation.say(["change wording", "height 2 150", "done"])) == "spelling"
-  expect conversation.say(["1"]).starts_with("! ")
 }
 
 // Two phrases, in a small panel and a big one, at the wording question.
@@ -929,8 +916,8 @@ table Move        | line: Str {
 // This judges by the transcript alone.
 test "what's chalked is the spelling that was last read out and confirmed" (moves: [Move]) {
   set_time_limit(120s)
-  var conversation = at_spelling(), confirmed: Text? = none, has_chosen = false
-  var reply = conversation.say([""])
+  var conversation = call_us(), confirmed: Text? = none, has_chosen = false
+  var reply = conversation.say(["done"])
   for move in moves.first_items(20) + [Move.done, Move.yes, Move.choose] {
     question = asked(reply)
     if question == "spelling" and move is :yes { confirmed = words_after("    ", reply) }
