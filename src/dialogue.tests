@@ -826,7 +826,7 @@ test "no height is blamed if the order gets a layout at the distance that's sugg
     == ["! The surface has too little room for its wording with importance 1 at 151 mm.", no_fit]
 }
 
-test "nor is one that's just the least for the road, or that only reads from nearer" {
+test "the suggested distance excuses a height at or just under the least for the road" {
   var conversation = after(["rectangle 1000 500", "50", "done", "20", "4 & Waakye"])
   _ = conversation.say(["1 Enterprise Sons Tel: Tel: (030) 222 1234"])
   [refusal] =
@@ -873,7 +873,7 @@ test "twelve lines at a set height can fill a wall to the millimeter" {
     == ["! The surface has too little room for its wording with importance 1 at 152 mm."]
 }
 
-test "so can a heading that they hold up" {
+test "twelve lines and the heading that they hold up can fill a wall to the millimeter" {
   var exact = menu(2_484, ["1 Menu"], 2), short = menu(2_483, ["1 Menu"], 2)
   expect exact.lay_out().map(found => ruled_lines(found))
     == [List.filled_by(13, i => (50 + 186 * i, 202 + 186 * i))]
@@ -944,7 +944,7 @@ test "any line at any question gets a reply that ends with a question" (line: Te
   expect conversation.is_over() or not asked(reply).is_empty()
 }
 
-test "so does any line at the panels question" (line: Text) {
+test "any line at the panels question gets a reply that ends with a question" (line: Text) {
   var conversation = front()
   reply = conversation.say([line])
   expect conversation.is_over() or not asked(reply).is_empty()

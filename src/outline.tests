@@ -60,7 +60,7 @@ test "an arch of any size is followed just inside its real curve" (
   check_arch(width, height, min(rise % (width / 2), height))
 }
 
-test "so is one that's nearly flat, or nearly half a circle" {
+test "an arch that's nearly flat, or nearly half a circle, is followed just inside its curve" {
   width = Side(each(50, 51, 2_400, 2_401, 99_999, 100_000))
   rise = Mm(each(0, 1, 2, width / 2 - 1, width / 2, width / 2 + 1))
   check_arch(width, Side(max(rise, min_side)), rise)

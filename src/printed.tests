@@ -17,12 +17,14 @@ test "the printed marks keep the rules, and are what was offered and priced" (se
   _ = check_order(seed)
 }
 
-test "so do those of an order in panels" (seed: u64) {
+test "in panels, the printed marks keep the rules, and are what was offered and priced" (
+  seed: u64,
+) {
   set_time_limit(120s)
   _ = check_order(seed, has_panels: true)
 }
 
-test "so do those of an order with set heights, or else it's told why not" (
+test "with set heights, the printed marks keep the rules, or the customer is told why not" (
   seed: u64,
   has_panels: Bool,
 ) {
@@ -39,7 +41,7 @@ test "the made-up orders are varied enough to show something" {
   expect orders.any(signs => signs.any(sign => sign.size > 6))
 }
 
-test "so are those in panels" {
+test "the made-up orders in panels are varied enough to show something" {
   set_time_limit(120s)
   signs = List
     .filled_by(20, seed => check_order(u64(seed), has_panels: true))
@@ -48,7 +50,7 @@ test "so are those in panels" {
   expect signs.count(sign => sign.any(line => line.panel != sign[0].panel)) >= 5
 }
 
-test "so are those with set heights" {
+test "the made-up orders with set heights are varied enough to show something" {
   set_time_limit(120s)
   orders = List.filled_by(30, seed => check_order(u64(seed), seed % 2 == 0, has_heights: true))
   expect 10 <= orders.count(signs => not signs.is_empty()) <= 25

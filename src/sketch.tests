@@ -45,7 +45,7 @@ test "lines that are level are drawn side by side, with a column between them" {
   ) == ["  B       A       R.B      A      R..............................."]
 }
 
-test "so are lines that are nearly level, on either side of where two rows meet" {
+test "nearly level lines are drawn side by side, even on either side of where two rows meet" {
   [row] = side_by_side("rectangle 6400 800", ["a 0 0 900 790", "b 900 0 900 800"], ["1 I", "1 O"])
     else panic("they're in different rows")
   expect row.contains("I") and row.contains("O")
