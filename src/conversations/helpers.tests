@@ -47,3 +47,8 @@ pub fn asked(reply: Str) -> Text {
   question = reply.lines().last()?.strip_prefix("? ") else panic("the reply asks nothing")
   question.cut(':').0
 }
+
+// ## Orders that several files start from
+
+// The answers up to the wording question.
+pub const board: [Str] = ["rectangle 2400 1200", "50", "done", "20"]
