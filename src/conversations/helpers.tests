@@ -1,7 +1,8 @@
 // For tests that talk to the dialogue as a customer would.
 import /src/customers { Request }
 import /src/dialogue { Dialogue }
-import /src/layout { Layout }
+import /src/geometry { Rect }
+import /src/layout { Block, Layout }
 import /src/order { Order }
 import /src/painter { Painter }
 import /src/samples
@@ -48,7 +49,43 @@ pub fn asked(reply: Str) -> Text {
   question.cut(':').0
 }
 
+// The smallest rectangle around all of these phrases' letters.
+pub fn around(blocks: [Block]) -> Rect {
+  var box = blocks[0].lines[0].marks[0].rect
+  for mark in blocks.flat_map(block => block.lines.flat_map(line => line.marks)) {
+    (box.left, box.right) = (min(box.left, mark.rect.left), max(box.right, mark.rect.right))
+    (box.top, box.bottom) = (min(box.top, mark.rect.top), max(box.bottom, mark.rect.bottom))
+  }
+
+  box
+}
+
 // ## Orders that several files start from
 
 // The answers up to the wording question.
 pub const board: [Str] = ["rectangle 2400 1200", "50", "done", "20"]
+
+// A board with a name and a number, at the wording question.
+pub fn chop_bar() -> Conversation {
+  after(["rectangle 3m 1m", "50", "done", "20", "1 Chop Bar", "2 024 412 3456"])
+}
+
+// A shop front with a board over its shutter and a pier on each side, at the panels question.
+pub fn front() -> Conversation {
+  var conversation = after(["rectangle 5m 3m", "80", "shutter 1500 800 2000 2200", "done", "50"])
+  _ = conversation.say(["1 God is Able Chop Bar", "2 024 412 3456"])
+  for dish in "Fufu Banku Kenkey Waakye Jollof Tilapia Goat Chicken Beans Eggs".words() {
+    _ = conversation.say(["3 {dish}"])
+  }
+
+  _ = conversation.say(["done", "change panels"])
+  _ = conversation.say(["top 0 0 5000 800", "left 0 800 1500 2200", "right 3500 800 1500 2200"])
+  _ = conversation.say(["put 3 left", "put 8 right"])
+  conversation
+}
+
+// Two phrases, in a small panel and a big one, at the wording question.
+pub fn side_by_side(first: Str, second: Str) -> Conversation {
+  panels = ["change panels", "small 0 0 1000 400", "big 1000 0 2000 1000", "done"]
+  after(["rectangle 3m 1m", "50", "done", "10"] + panels + [first, second, "put 2 big"])
+}
