@@ -43,6 +43,19 @@ pub fn Conversation.lay_out(edit self) -> List<Layout> {
   layouts
 }
 
+// Gives these answers at the wording question, and returns why no layout is then offered.
+pub fn Conversation.objections(edit self, answers: [Str]) -> List<Text> {
+  expect not @say(answers).starts_with("! ")
+  reply = @say(["done", "yes"])
+  expect asked(reply) == "next" and @order().stage == :choosing([])
+  lines = reply.lines()
+  lines[..lines.size - 1].map(line => copy line)
+}
+
+pub fn Conversation.listed_heights(edit self) -> List<Text> {
+  @say(["show"]).lines().filter_map(line => copy try line.strip_prefix("Height of importance "))
+}
+
 // The word that names the question at the end of a reply.
 pub fn asked(reply: Str) -> Text {
   question = reply.lines().last()?.strip_prefix("? ") else panic("the reply asks nothing")
@@ -58,6 +71,12 @@ pub fn around(blocks: [Block]) -> Rect {
   }
 
   box
+}
+
+// The height and the width of a phrase's letters, none of which has an accent or a tail.
+pub fn size_of(found: Layout, index: Size) -> (Int, Int) {
+  box = around(found.blocks[index..index + 1])
+  (box.bottom - box.top, box.right - box.left)
 }
 
 // ## Orders that several files start from
