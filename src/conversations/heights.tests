@@ -128,6 +128,15 @@ test "a set height can fill the room above a shutter to the millimeter" {
     == ["! The surface has too little room for its wording with importance 1 at 701 mm."]
 }
 
+test "another shape is fitted in rows, even if it has a rectangle's corners" {
+  surface = each("corners 0,0 5m,0 5m,3m 0,3m", "gable 5m 3m 0", "arch 5m 3m 0")
+  var conversation = after([surface, "50", "shutter 0 800 5000 2200", "done", "20", "1 Bar"])
+  expect conversation.objections(["height 1 697"])
+    == ["! The surface has too little room for its wording with importance 1 at 697 mm."]
+  _ = conversation.say(["change wording", "height 1 696"])
+  expect conversation.lay_out().map(found => ruled_lines(found)) == [[(50, 746)]]
+}
+
 // A wall with these phrases and then twelve dishes in six-inch letters, at the wording question.
 fn menu(wall_height: Int, phrases: [Str], rank: Int) -> Conversation {
   var conversation = after(["rectangle 2000 {wall_height}", "50", "done", "20"] + phrases)
@@ -160,4 +169,11 @@ test "twelve lines and the heading that they hold up can fill a wall to the mill
 test "a set height is given if the phrase that it holds up only fits a millimeter taller" {
   var conversation = after(["rectangle 235 600", "50", "done", "5", "1 At", "2 I", "height 2 99"])
   expect conversation.lay_out().map(found => found.blocks.map(block => block.height)) == [[100, 99]]
+}
+
+test "a set height is given if two phrases that it holds up both need that millimeter" {
+  var conversation = after(["rectangle 235 900", "50", "done", "5", "1 At", "2 At", "3 I"])
+  _ = conversation.say(["height 3 99"])
+  expect conversation.lay_out().map(found => found.blocks.map(block => block.height))
+    == [[100, 100, 99]]
 }

@@ -55,6 +55,21 @@ test "a bad panel is refused with its reason, and changes nothing" {
   expect conversation.say(["show"]) == before
 }
 
+test "unlike an obstacle, a panel can't pass the edge or share its name" {
+  var conversation = after(["rectangle 3m 1m", "50"])
+  expect conversation.say(["door 2500 0 1000 1000"]).starts_with("Obstacle 1: door, 1000 by 1000")
+  expect conversation.say(["door 0 0 200 200"]).contains("\nObstacle 2: door, 200 by 200")
+  expect conversation.say(["door 0 0 0 200"])
+    .starts_with("! An obstacle needs a width and a height.\n")
+
+  expect conversation.say(["done", "change panels", "door 2500 0 1000 1000"])
+    .starts_with("! That isn't within the surface")
+  expect conversation.say(["door 2500 0 500 1000"]).starts_with("Panel 1: door, 500 by 1000")
+  expect conversation.say(["door 0 0 200 200"])
+    .starts_with("Panel 1: door, 200 by 200 mm, 0 from the left and 0 from the top\n? panels:")
+  expect conversation.say(["door 0 0 0 200"]).starts_with("! A panel needs a width and a height.\n")
+}
+
 test "a surface has to hold the panels, even those that were given before it" {
   var conversation = if each(true, false) {
     front()

@@ -105,6 +105,26 @@ test "each height that's too much for a panel by itself is named" {
     == ["! Panel small has too little room for its wording with {blamed}. {held_up}"]
 }
 
+test "heights that only fail together go unnamed while another fails alone" {
+  var conversation = after(["rectangle 3m 1m", "50", "done", "5", "1 Bar", "2 Open", "3 Fufu"])
+  expect conversation.objections(["height 1 950", "height 2 300", "height 3 250"])
+    == ["! The surface has too little room for its wording with importance 1 at 950 mm."]
+  expect conversation.objections(["change wording", "height 1 auto"]) == [
+    "! The surface has too little room for its wording with importance 2 at 300 mm and importance 3 at 250 mm. A more important phrase has to be at least as tall.",
+  ]
+}
+
+// AT fits here at a height of 100, but not at the 99 that it's held up to.
+test "blame doesn't try a millimeter taller, so it can name one height too many" {
+  var conversation = after(["rectangle 235 600", "50", "done", "5", "1 At", "2 I", "3 I"])
+  expect conversation.objections(["height 2 99", "height 3 10mm"]) == [
+    "! Importance 3 can't be 10 mm high, because the painter paints no letter under 15 mm.",
+    "! The surface has too little room for its wording with importance 2 at 99 mm. A more important phrase has to be at least as tall.",
+  ]
+  _ = conversation.say(["change wording", "height 3 auto"])
+  expect conversation.lay_out().all(found => size_of(found, 1).0 == 99)
+}
+
 // ## Set heights, where the wording doesn't fit anyway
 
 // From 100 m the number needs 400 mm letters, and takes 2904 of the 2900 mm at a height of 389.
@@ -139,4 +159,44 @@ test "the suggested distance excuses a height at or just under the least for the
     conversation.objections([each("height 1 80", "height 4 76")]) else panic("a height is blamed")
   expect refusal.starts_with("! The wording doesn't fit") and refusal.ends_with(" from 19 m.")
   expect asked(conversation.say(["change distance", "19", "yes"])) == "layout"
+}
+
+test "the reasons come in order: each height's own, then the room, and then the advice" {
+  var conversation = after(["rectangle 1000 400", "50", "done", "30", "1 Chop Bar"])
+  expect conversation.objections(["2 024 412 3456", "height 1 100", "height 2 160"]) == [
+    "! Importance 1 can't be 100 mm high, because that reads from only 25 m. The road needs 120 mm.",
+    "! Importance 2 can't be 160 mm high while importance 1 is 100 mm, because a less important phrase is never taller.",
+    "! The surface has too little room for its wording with importance 2 at 160 mm.",
+    "! The wording doesn't fit in 120 mm letters. It fits in 119 mm letters, which read from 29 m.",
+  ]
+}
+
+test "a height is blamed even if the wording fits at no distance" {
+  var conversation = after(["rectangle 200 200", "50", "done", "5", "1 024 412 3456"])
+  expect conversation.objections(["height 1 30"]) == [
+    "! The surface has too little room for its wording with importance 1 at 30 mm.",
+    "! The wording doesn't fit, even in the painter's smallest letters.",
+  ]
+}
+
+test "one panel can be too small for a height, and another for its wording" {
+  var conversation = after(["rectangle 3m 1m", "50", "done", "20", "1 Open", "2 024 412 3456"])
+  _ = conversation.say(["height 1 350", "done", "change panels"])
+  no_fit = "! The wording doesn't fit in 80 mm letters. It fits in 66 mm letters, which read from 16 m. Panel b has too little room."
+  expect conversation.objections(["a 0 0 2000 400", "b 2000 0 600 1000", "put 2 b"])
+    == ["! Panel a has too little room for its wording with importance 1 at 350 mm.", no_fit]
+  expect conversation.objections(["change wording", "height 1 300"]) == [no_fit]
+
+  offer = conversation.say(["change distance", "16", "yes"])
+  expect offer.contains("\n  OPEN  (300 mm,") and offer.contains("\n  024 412 3456  (66 mm,")
+}
+
+test "the advice is worked out in rows, even on a rectangle with a set height" {
+  var conversation = after(["rectangle 5m 3m", "50", "shutter 0 800 5000 2200", "done", "175"])
+  no_fit =
+    "! The wording doesn't fit in 700 mm letters. It fits in 696 mm letters, which read from 174 m."
+  expect conversation.objections(["1 Bar"]) == [no_fit]
+  expect conversation.objections(["change wording", "height 1 701"]).last() == no_fit
+  expect conversation.say(["change wording", "height 1 700", "done", "yes"])
+    .contains("\n  BAR  (700 mm,")
 }
