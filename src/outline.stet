@@ -9,10 +9,13 @@ const min_side = 50
 const max_corners = 100
 const edges_per_curve = 36
 
+// How the customer gave the shape. Four corners that happen to make a rectangle are still corners.
+pub type Kind = rectangle | oval | arch | gable | corners(Size)
+
 // `width` and `height` are those of the smallest rectangle around the surface. All positions are
 // measured from that rectangle's top left corner.
 pub type Outline {
-  pub readonly name: Text,
+  pub readonly kind: Kind,
   pub readonly width: Mm,
   pub readonly height: Mm,
   pub readonly edges: List<Edge>,
@@ -41,10 +44,17 @@ pub fn read(words: [Str]) -> Outline {
   }
 }
 
-pub fn Outline.describe(self) -> Text { "{@name}, {@width} mm wide and {@height} mm high" }
+pub fn Outline.describe(self) -> Text {
+  name: Text = match @kind {
+    :rectangle => "rectangle"
+    :oval => "oval"
+    :arch => "arch"
+    :gable => "gable"
+    :corners(count) => "shape with {count} corners"
+  }
 
-// Whether it was given as one. Four corners that happen to make a rectangle don't count.
-pub fn Outline.is_rectangle(self) -> Bool { @name == "rectangle" }
+  "{name}, {@width} mm wide and {@height} mm high"
+}
 
 fn read_side(word: Str) -> Mm {
   side = length.read(word)
@@ -65,19 +75,19 @@ fn read_corner(word: Str) -> Point {
 }
 
 fn rectangle(width: Mm, height: Mm) -> Outline {
-  with_flat_bottom("rectangle", width, height, [Point { x: 0, y: 0 }, Point { x: width, y: 0 }])
+  with_flat_bottom(:rectangle, width, height, [Point { x: 0, y: 0 }, Point { x: width, y: 0 }])
 }
 
 fn oval(width: Mm, height: Mm) -> Outline {
   top = half_oval(width, F64(height) / 2.0)
   bottom = top.map(point => Point { x: width - point.x, y: height - point.y })
-  with_corners("oval", width, height, top + bottom)
+  with_corners(:oval, width, height, top + bottom)
 }
 
 fn arch(width: Mm, height: Mm, rise: Mm) -> Outline {
   check_rise(rise, height)
   top = if 0 < 2 * rise < width { arc(width, rise) } else { half_oval(width, F64(rise)) }
-  with_flat_bottom("arch", width, height, top)
+  with_flat_bottom(:arch, width, height, top)
 }
 
 fn gable(width: Mm, height: Mm, rise: Mm) -> Outline {
@@ -89,7 +99,7 @@ fn gable(width: Mm, height: Mm, rise: Mm) -> Outline {
     Point { x: width / 2, y: if width % 2 == 0 { 0 } else { rise.ceil_div(width) } },
     Point { x: width, y: rise },
   ]
-  with_flat_bottom("gable", width, height, top)
+  with_flat_bottom(:gable, width, height, top)
 }
 
 fn check_rise(rise: Mm, height: Mm) {
@@ -113,7 +123,7 @@ fn polygon(corners: [Point]) -> Outline {
   }
 
   check_side(min(width, height))
-  shape = with_corners("shape with {open.size} corners", width, height, copy open)
+  shape = with_corners(:corners(open.size), width, height, copy open)
   if not geometry.is_simple(shape.edges) {
     fail Refusal("That outline runs into itself. List the corners in order as you walk around it.")
   }
@@ -158,12 +168,12 @@ fn round_up(mm: F64) -> Mm {
   Mm(mm.ceil().to_int() else panic("a point on a curve is finite"))
 }
 
-fn with_flat_bottom(name: Str, width: Mm, height: Mm, top: [Point]) -> Outline {
+fn with_flat_bottom(kind: Kind, width: Mm, height: Mm, top: [Point]) -> Outline {
   bottom = [Point { x: width, y: height }, Point { x: 0, y: height }]
-  with_corners(name, width, height, top + bottom)
+  with_corners(kind, width, height, top + bottom)
 }
 
-fn with_corners(name: Str, width: Mm, height: Mm, take corners: List<Point>) -> Outline {
+fn with_corners(kind: Kind, width: Mm, height: Mm, take corners: List<Point>) -> Outline {
   corners.dedup()
-  Outline { name, width, height, edges: geometry.edges_of(corners) }
+  Outline { kind, width, height, edges: geometry.edges_of(corners) }
 }

@@ -10,6 +10,10 @@ expect corners_of("rectangle 90cm 600") == [(0, 0), (900, 0), (900, 600), (0, 60
 expect corners_of("gable 900 600 200") == [(0, 200), (450, 0), (900, 200), (900, 600), (0, 600)]
 expect corners_of("corners 0,0 1m,50cm 0,900") == [(0, 0), (1000, 500), (0, 900)]
 
+expect shape("oval 900 600").describe() == "oval, 900 mm wide and 600 mm high"
+expect shape("arch 900 600 0").describe() == "arch, 900 mm wide and 600 mm high"
+expect shape("gable 900 600 0").describe() == "gable, 900 mm wide and 600 mm high"
+
 expect shape("corners 0,0 1m,50cm 0,900 0,0").describe()
   == "shape with 3 corners, 1000 mm wide and 900 mm high"
 

@@ -4,8 +4,14 @@
 import ./brief { Brief }
 import ./geometry { Edge, Rect }
 
-// More bands would waste less of the height, but the table of widths grows with their square.
-const max_bands = 400
+// More rows would waste less of the height, but each is a band, and the table of widths grows with
+// their square. README.md gives this number.
+const max_rows = 400
+
+// How finely the height is cut.
+pub type Grain =
+  | rows         // at most `max_rows`, with a band for each
+  | millimeters  // a row for each, with a new band only at an obstacle, so just for a rectangle
 
 pub data Span { left: Int, right: Int }
 
@@ -20,22 +26,27 @@ pub type Room {
   widest: List<List<i32>>,  // by a run's first band, and then by its number of bands less one
 }
 
-// Whether an order's rows are single millimeters. A set height can't shrink to suit coarser ones,
-// and a rectangle needs few bands, since only an obstacle changes what's free.
-pub fn is_exact(brief: Brief) -> Bool {
-  brief.outline.is_rectangle() and not brief.heights.is_empty()
+// The grain that an order is laid out in. A set height can't shrink to suit coarse rows, and a
+// rectangle needs few bands, since only an obstacle changes what's free.
+pub fn grain_for(brief: Brief) -> Grain {
+  if brief.outline.kind is :rectangle and not brief.heights.is_empty() {
+    :millimeters
+  } else {
+    :rows
+  }
 }
 
 // The room within one rectangle of the surface. Returns none if the margins take up its height.
-pub fn of(brief: Brief, area: Rect) -> Room? {
+pub fn of(brief: Brief, area: Rect, grain: Grain) -> Room? {
+  require grain is :rows or brief.outline.kind is :rectangle
+
   inner = area.grown(-brief.margin)
   height = inner.bottom - inner.top
   if height <= 0 { return none }
 
-  cuts = if is_exact(brief) {
-    cuts_at_obstacles(brief, inner)
-  } else {
-    List.filled_by(min(height, max_bands) + 1, row => Int(row))
+  cuts = match grain {
+    :rows => List.filled_by(min(height, max_rows) + 1, row => Int(row))
+    :millimeters => cuts_at_obstacles(brief, inner)
   }
 
   row_count = cuts[cuts.size - 1]
@@ -76,17 +87,20 @@ pub fn Room.rows_for(self, mm: Int) -> Int { (mm * @row_count()).ceil_div(@heigh
 // Whether `count` rows, starting at `row`, have a free span of this width.
 pub fn Room.fits(self, row: Int, count: Int, width: Int) -> Bool {
   if not (0 <= row <= @row_count() - count) { return false }
-  first = @band_of[row]
-  @widest[first][@band_of[row + count - 1] - first] >= width
+  @widest_through(@band_of[row], @band_of[row + count - 1]) >= width
 }
 
+// The width of the widest span that's free in all of the bands from `first` through `last`.
+fn Room.widest_through(self, first: Int, last: Int) -> Int { @widest[first][last - first] }
+
 // The first row, going down from `from`, at which such a run fits. A run that doesn't fit gains
-// nothing until it leaves a band behind.
+// nothing until it leaves a band behind. This is the search's inner loop, so it counts the bands
+// itself. Calling `fits` would make each step wait to look one up by its row.
 pub fn Room.first_fit(self, from: Int, count: Int, width: Int) -> Int? {
   for first in Int(try @band_of.get(from))..@bands.size {
     row = max(from, @bands[first].start)
     last = try @band_of.get(row + count - 1)
-    if @widest[first][last - first] >= width { return row }
+    if @widest_through(first, last) >= width { return row }
   }
 
   none

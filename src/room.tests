@@ -1,7 +1,7 @@
 import ./length { Mm }
 import ./samples
 
-fn whole(brief: Brief) -> Room? { of(brief, brief.area(0)) }
+fn whole(brief: Brief) -> Room? { of(brief, brief.area(0), grain_for(brief)) }
 
 // These surfaces are short enough that a row is one millimeter.
 fn spans_in(surface: Str, margin: Mm, obstacles: [Str], top: Int, bottom: Int) -> List<(Int, Int)> {
@@ -22,7 +22,8 @@ test "an obstacle and its margin split only the rows beside it" {
 
 test "a panel's room is a margin inside its own edges, and clear of any obstacle that it covers" {
   brief = samples.brief_of("rectangle 900 300", 20, ["door 300 100 200 200"], [])
-  space = of(brief, Rect { left: 100, top: 30, right: 600, bottom: 250 }) else panic("no room")
+  space =
+    of(brief, Rect { left: 100, top: 30, right: 600, bottom: 250 }, :rows) else panic("no room")
   expect space.top_of(0) == 50 and space.top_of(space.row_count()) == 230
   expect space.spans(0, 30) == [Span { left: 120, right: 580 }]
   expect space.spans(0, 31) == [Span { left: 120, right: 280 }, Span { left: 520, right: 580 }]

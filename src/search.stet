@@ -6,7 +6,7 @@ import ./brief { Brief }
 import ./layout { Block, Layout }
 import ./length { Mm }
 import ./phrase { Piece, Rank }
-import ./room { Room }
+import ./room { Grain, Room }
 import ./stack { Part, Strip }
 
 // `step` is a rank's height, as a percentage of the rank before it.
@@ -29,7 +29,7 @@ pub data Advice { tallest: Mm?, overfull: List<Size> }
 // Returns a layout in each style that fits, without repeats. It's empty if the wording doesn't fit
 // even with every phrase at its least height, or if a set height is below that.
 pub fn propose(brief: Brief, line_gap: Extent) -> List<Layout> {
-  sections = sections_of(brief)
+  sections = sections_of(brief, room.grain_for(brief))
   var layouts = List<Layout>()
   for style in Style.all {
     if in_style(brief, sections, line_gap, style) is some(found) { layouts.push_unique(found) }
@@ -40,15 +40,15 @@ pub fn propose(brief: Brief, line_gap: Extent) -> List<Layout> {
 
 // Whether `propose` would return any, without the work of making them large.
 pub fn has_layout(brief: Brief, line_gap: Extent) -> Bool {
-  sections = sections_of(brief)
+  sections = sections_of(brief, room.grain_for(brief))
   parts = parts_of(brief, :balanced)
   starts(brief).any(heights => all_fit(sections, parts, heights, line_gap))
 }
 
-// Tries heights from `least` up. It goes by the order with no height set, so that it's still good
-// advice if the customer hands them back.
+// Tries heights from `least` up. It works in rows, as an order with no height set does, so that
+// it's still good advice if the customer hands them back.
 pub fn advise(brief: Brief, line_gap: Extent, least: Mm) -> Advice {
-  sections = sections_of(Brief { ..brief, heights: Map() })
+  sections = sections_of(brief, :rows)
   parts = parts_of(brief, :balanced)
   tallest = largest(least, brief.outline.height, height => {
     all_fit(sections, parts, List.filled(parts.size, height), line_gap)
@@ -71,7 +71,7 @@ pub fn shortages(
 ) -> List<Shortage> {
   if brief.heights.is_empty() { return [] }
   parts = parts_of(brief, :balanced)
-  sections_of(brief).filter_map(section => {
+  sections_of(brief, room.grain_for(brief)).filter_map(section => {
     least = if overfull.has(section.panel) {
       suggested else brief.min_height
     } else {
@@ -156,7 +156,7 @@ fn starts(brief: Brief) -> List<List<Mm>> {
 
   least = brief.phrases.map(phrase => least_height(phrase.rank, brief.min_height, brief.heights))
   var found: List<List<Mm>> = [least]
-  if not room.is_exact(brief) { return found }
+  if room.grain_for(brief) is :rows { return found }
 
   // Overlaps are rounded, so a line can be narrower when it's a millimeter taller.
   for i, phrase in brief.phrases {
@@ -183,12 +183,12 @@ fn least_height(rank: Rank, min_height: Mm, set: Map<Rank, Mm>) -> Mm {
 }
 
 // An empty panel has no section, so it can't be too small.
-fn sections_of(brief: Brief) -> List<Section> {
+fn sections_of(brief: Brief, grain: Grain) -> List<Section> {
   var sections = List<Section>()
   for run in brief.phrases.chunks_by(phrase => phrase.panel) {
     panel = run[0].panel
     start: Size = sections.last()?.end else 0
-    space = room.of(brief, brief.area(panel))
+    space = room.of(brief, brief.area(panel), grain)
     sections.push(Section { panel, start, end: start + run.size, space })
   }
 

@@ -3,7 +3,7 @@ import ./rules
 import ./samples
 
 fn stacked(brief: Brief, heights: [Mm]) -> Layout? {
-  space = try room.of(brief, brief.area(0))
+  space = try room.of(brief, brief.area(0), :rows)
   parts = brief.phrases.map(phrase => Part { phrase, pieces: phrase.pieces() })
   strips = try pack(space, parts, heights, 200)
   found = place(space, parts, heights, strips, brief.outline.width / 2)
@@ -70,7 +70,7 @@ test "if any choice of breaks fits, one is found" {
     min_height: 0,
   }
 
-  space = room.of(brief, brief.area(0)) else panic("there's no room")
+  space = room.of(brief, brief.area(0), :rows) else panic("there's no room")
   phrase = brief.phrases[0]
   var answers = Set<Bool>()
   for height in 16..50 by 2 {
