@@ -21,7 +21,7 @@ pub data Brief {
   min_height: Mm,
   panels: List<Panel>,
   phrases: List<Phrase>,
-  heights: Map<Rank, Mm> = Map(),  // those that the customer has set
+  set_heights: Map<Rank, Mm> = Map(),  // by importance
 }
 
 // The rectangle that's lettered with a panel's phrases. With no panels, it's the whole surface.
@@ -41,7 +41,7 @@ pub data Draft {
   road: Road? = none,
   panels: List<Panel> = [],
   phrases: List<Phrase> = [],
-  heights: Map<Rank, Mm> = Map(),
+  set_heights: Map<Rank, Mm> = Map(),
 }
 
 // Returns none until every question has an answer.
@@ -55,7 +55,7 @@ pub fn Draft.brief(self) -> Brief? {
       and @road?.min_height == made.min_height
       and @panels == made.panels
       and @phrases == made.phrases
-      and @heights == made.heights
+      and @set_heights == made.set_heights
   }
 
   Brief {
@@ -65,7 +65,7 @@ pub fn Draft.brief(self) -> Brief? {
     min_height: try @road?.min_height,
     panels: @panels,
     phrases: @phrases,
-    heights: @heights,
+    set_heights: @set_heights,
   }
 }
 
@@ -150,15 +150,17 @@ pub fn Draft.replace_phrase(edit self, number: Str, take phrase: Phrase) {
 pub fn Draft.set_height(edit self, rank: Rank, height: Mm?) {
   claim succeeds == @phrases.any(phrase => phrase.rank == rank)
   claim every other: Rank {
-    @heights.get(other)
-      == if succeeds and other == rank { height } else { (old @heights).get(other) }
+    @set_heights.get(other)
+      == if succeeds and other == rank { height } else { (old @set_heights).get(other) }
   }
 
   if not has_rank(@phrases, rank) { fail Refusal("No phrase has importance {rank}.") }
-  if height is some(mm) { @heights[rank] = mm } else { _ = @heights.swap_remove(rank) }
+  if height is some(mm) { @set_heights[rank] = mm } else { _ = @set_heights.swap_remove(rank) }
 }
 
-fn Draft.forget_unused_heights(edit self) { @heights.retain((rank, _) => has_rank(@phrases, rank)) }
+fn Draft.forget_unused_heights(edit self) {
+  @set_heights.retain((rank, _) => has_rank(@phrases, rank))
+}
 
 fn has_rank(phrases: [Phrase], rank: Rank) -> Bool { phrases.any(phrase => phrase.rank == rank) }
 

@@ -156,7 +156,7 @@ fn record(edit draft: Draft, topic: Topic, line: Str, shop: Painter) {
   claim if old harm.misplaces_no_phrase(draft) { harm.misplaces_no_phrase(draft) }
 
   // Only `height` changes the height of an importance that's in use, and no other is kept.
-  claim topic is :wording or draft.heights == old draft.heights
+  claim topic is :wording or draft.set_heights == old draft.set_heights
   claim if Draft.set_height never called { harm.keeps_heights(draft, old draft) }
   claim if old harm.strands_no_height(draft) { harm.strands_no_height(draft) }
 

@@ -196,14 +196,14 @@ pub spec fn misplaces_no_phrase(draft: Draft) -> Bool {
 // No height outlives the last phrase of its importance, to surprise a later one.
 pub spec fn strands_no_height(draft: Draft) -> Bool {
   every rank: Rank {
-    not draft.heights.has(rank) or is_in_use(rank, draft.phrases)
+    not draft.set_heights.has(rank) or is_in_use(rank, draft.phrases)
   }
 }
 
 // Each importance that a phrase has is set as it was before, or is still left to the search.
 pub spec fn keeps_heights(draft: Draft, before: Draft) -> Bool {
   every phrase in draft.phrases {
-    draft.heights.get(phrase.rank) == before.heights.get(phrase.rank)
+    draft.set_heights.get(phrase.rank) == before.set_heights.get(phrase.rank)
   }
 }
 
@@ -339,7 +339,7 @@ pub spec fn is_readable(block: Block, brief: Brief) -> Bool {
 
 // If a height is set for the phrase's importance, it's the one that's quoted and chalked.
 pub spec fn changes_no_set_height(block: Block, phrase: Phrase, brief: Brief) -> Bool {
-  if brief.heights.get(phrase.rank) is some(height) {
+  if brief.set_heights.get(phrase.rank) is some(height) {
     block.height == height and every line in block.lines {
       every mark in line.marks { body_height(mark, block) == height }
     }

@@ -29,7 +29,7 @@ pub type Room {
 // The grain that an order is laid out in. A set height can't shrink to suit coarse rows, and a
 // rectangle needs few bands, since only an obstacle changes what's free.
 pub fn grain_for(brief: Brief) -> Grain {
-  if brief.outline.kind is :rectangle and not brief.heights.is_empty() {
+  if brief.outline.kind is :rectangle and not brief.set_heights.is_empty() {
     :millimeters
   } else {
     :rows

@@ -64,7 +64,7 @@ test "with a set height, a rectangle's few bands give what a band for each row w
   obstacles = ["lamp 100 20 20 10mm", "vent 180 25 60 20", "post 30 60 20 90"]
   plain = samples.brief_of("rectangle 300 80", 5, obstacles, [])
   by_row = whole(plain) else panic("no room")
-  space = whole(Brief { ..plain, heights: Map.of_pairs([(1, 40)]) }) else panic("no room")
+  space = whole(Brief { ..plain, set_heights: Map.of_pairs([(1, 40)]) }) else panic("no room")
   expect space.bands.size == 6 and by_row.bands.size == 70
 
   (count, width) = (each(1, 5, 10, 11, 40, 70), each(85, 170, 171, 240, 241, 290))

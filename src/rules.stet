@@ -82,7 +82,7 @@ fn copies_from(line: Line, phrase: Phrase) -> Bool {
 }
 
 fn keeps_set_height(block: Block, phrase: Phrase, brief: Brief) -> Bool {
-  brief.heights.get(phrase.rank) is not some(height) or block.height == height
+  brief.set_heights.get(phrase.rank) is not some(height) or block.height == height
 }
 
 fn fits(block: Block, brief: Brief) -> Bool {

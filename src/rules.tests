@@ -43,7 +43,7 @@ test "a phrase is readable, and no taller than a more important one" {
 }
 
 test "a phrase has exactly the height that's set for its importance" {
-  brief = Brief { ..sample(), heights: Map.of_pairs([(2, 100)]) }
+  brief = Brief { ..sample(), set_heights: Map.of_pairs([(2, 100)]) }
   expect hold(brief, placed(number_height: 100))
   expect not hold(brief, placed(number_height: each(99, 101)))
 }

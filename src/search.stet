@@ -69,7 +69,7 @@ pub fn shortages(
   overfull: [Size],
   suggested: Mm?,
 ) -> List<Shortage> {
-  if brief.heights.is_empty() { return [] }
+  if brief.set_heights.is_empty() { return [] }
   parts = parts_of(brief, :balanced)
   sections_of(brief, room.grain_for(brief)).filter_map(section => {
     least = if overfull.has(section.panel) {
@@ -78,7 +78,7 @@ pub fn shortages(
       brief.min_height
     }
 
-    ranks = section.blamed_ranks(parts, least, brief.heights, line_gap)
+    ranks = section.blamed_ranks(parts, least, brief.set_heights, line_gap)
     if ranks.is_empty() { none } else { Shortage { panel: section.panel, ranks } }
   })
 }
@@ -88,31 +88,38 @@ fn Section.blamed_ranks(
   self,
   parts: [Part],
   least: Mm,
-  set: Map<Rank, Mm>,
+  set_heights: Map<Rank, Mm>,
   line_gap: Extent,
 ) -> List<Rank> {
-  if @holds(parts, least, set, line_gap) { return [] }
+  if @holds(parts, least, set_heights, line_gap) { return [] }
 
-  alone = set.filter((rank, height) => {
+  alone = set_heights.filter((rank, height) => {
     only = Map.of_pairs([(rank, height)])
     not @bearing(parts, least, only).is_empty() and not @holds(parts, least, only, line_gap)
   })
 
-  (if alone.is_empty() { @bearing(parts, least, set) } else { alone }).keys().sorted()
+  (if alone.is_empty() { @bearing(parts, least, set_heights) } else { alone }).keys().sorted()
 }
 
 // A height bears on this section if it's the least that one of the phrases here can have.
-fn Section.bearing(self, parts: [Part], least: Mm, set: Map<Rank, Mm>) -> Map<Rank, Mm> {
-  set.filter((rank, height) => {
+fn Section.bearing(self, parts: [Part], least: Mm, set_heights: Map<Rank, Mm>) -> Map<Rank, Mm> {
+  set_heights.filter((rank, height) => {
     parts[@start..@end].any(
-      part => part.phrase.rank <= rank and least_height(part.phrase.rank, least, set) == height
+      part => part.phrase.rank <= rank
+        and least_height(part.phrase.rank, least, set_heights) == height
     )
   })
 }
 
 // Whether this section's phrases fit at their least heights.
-fn Section.holds(self, parts: [Part], least: Mm, set: Map<Rank, Mm>, line_gap: Extent) -> Bool {
-  heights = parts.map(part => least_height(part.phrase.rank, least, set))
+fn Section.holds(
+  self,
+  parts: [Part],
+  least: Mm,
+  set_heights: Map<Rank, Mm>,
+  line_gap: Extent,
+) -> Bool {
+  heights = parts.map(part => least_height(part.phrase.rank, least, set_heights))
   @pack(parts, heights, line_gap) is not none
 }
 
@@ -125,13 +132,13 @@ fn in_style(brief: Brief, sections: [Section], line_gap: Extent, style: Style) -
   // The first rank leads all of the others. Then each set one leads those after it, so that they
   // can come within a step of it, however little room the first had.
   for first, leader in ranks {
-    if first > 0 and not brief.heights.has(leader) { continue }
+    if first > 0 and not brief.set_heights.has(leader) { continue }
 
     // They all grow together at first. Then the last is left behind, and so on, so that a long
     // telephone number or a cramped panel doesn't hold down the name.
     var top = brief.min_height
     for last in reverse first..ranks.size {
-      if brief.heights.has(ranks[last]) { continue }
+      if brief.set_heights.has(ranks[last]) { continue }
       growing = ranks[first..last + 1]
       before = copy heights
       top = try largest(top, brief.outline.height, tried => {
@@ -148,20 +155,21 @@ fn in_style(brief: Brief, sections: [Section], line_gap: Extent, style: Style) -
 // The heights that the phrases may grow from, beginning with the least. There are none if a set
 // height is below that.
 fn starts(brief: Brief) -> List<List<Mm>> {
-  if brief.heights.any(
-    (rank, height) => height < least_height(rank, brief.min_height, brief.heights)
+  if brief.set_heights.any(
+    (rank, height) => height < least_height(rank, brief.min_height, brief.set_heights)
   ) {
     return []
   }
 
-  least = brief.phrases.map(phrase => least_height(phrase.rank, brief.min_height, brief.heights))
+  least =
+    brief.phrases.map(phrase => least_height(phrase.rank, brief.min_height, brief.set_heights))
   var found: List<List<Mm>> = [least]
   if room.grain_for(brief) is :rows { return found }
 
   // Overlaps are rounded, so a line can be narrower when it's a millimeter taller.
   for i, phrase in brief.phrases {
     taller = Mm.of(least[i] + 1) else continue
-    if brief.heights.any((rank, set) => rank <= phrase.rank and set < taller) { continue }
+    if brief.set_heights.any((rank, mm) => rank <= phrase.rank and mm < taller) { continue }
     for start in copy found {
       found.push_unique(List.filled_by(start.size, k => {
         if brief.phrases[k].rank <= phrase.rank { max(start[k], taller) } else { start[k] }
@@ -173,9 +181,9 @@ fn starts(brief: Brief) -> List<List<Mm>> {
 }
 
 // A phrase is no shorter than a height that's set for its own rank or a later one.
-fn least_height(rank: Rank, min_height: Mm, set: Map<Rank, Mm>) -> Mm {
+fn least_height(rank: Rank, min_height: Mm, set_heights: Map<Rank, Mm>) -> Mm {
   var least = min_height
-  for other, height in set {
+  for other, height in set_heights {
     if other >= rank { least = max(least, height) }
   }
 
@@ -230,7 +238,7 @@ fn parts_of(brief: Brief, style: Style) -> List<Part> {
 fn grown(take heights: List<Mm>, brief: Brief, ranks: [Rank], top: Mm, style: Style) -> List<Mm> {
   var share = top
   for rank in ranks {
-    if brief.heights.get(rank) is some(set) { share = min(share, set) }
+    if brief.set_heights.get(rank) is some(mm) { share = min(share, mm) }
     for i, phrase in brief.phrases {
       if phrase.rank == rank { heights[i] = max(heights[i], share) }
     }

@@ -44,7 +44,7 @@ test "wording that can't be read from the road gets no layout" {
 // The heights in each layout, on a wall that's 20 m wide.
 fn heights_on_wall(height: Int, set: [(Rank, Mm)]) -> List<List<Int>> {
   plain = samples.brief_of("rectangle 20m {height}", 50, [], ["1 BAR", "2 OPEN", "3 FUFU"])
-  brief = Brief { ..plain, heights: Map.of_pairs(set) }
+  brief = Brief { ..plain, set_heights: Map.of_pairs(set) }
   layouts = propose(brief, 0)
   expect layouts.all(found => rules.hold(brief, found))
   layouts.map(found => heights_in(found))
@@ -79,7 +79,7 @@ test "a set height that's unreadable, out of order or too tall gets no layout" {
 test "a cramped name doesn't hold down what comes after a set height" {
   plain = samples.brief_of("rectangle 5m 2m", 50, [], ["1 BAR", "2 OPEN", "3 FUFU"])
   brief = samples.in_panels(plain, ["top 0 0 5m 400", "low 0 400 5m 1600"], [0, 1, 1])
-  found = propose(Brief { ..brief, heights: Map.of_pairs([(2, 300)]) }, 200)[0]
+  found = propose(Brief { ..brief, set_heights: Map.of_pairs([(2, 300)]) }, 200)[0]
   expect heights_in(found) == [300, 300, 210]
 }
 
@@ -92,7 +92,7 @@ test "on another shape, a set height loses no more than a row for each line and 
   needed = lines.size * height + gaps * height.ceil_div(5)
   wall = 100 + (needed * 400).ceil_div(400 - lines.size - gaps)
   plain = samples.brief_of("corners 0,0 2m,0 2m,{wall} 0,{wall}", 50, [], lines)
-  expect not propose(Brief { ..plain, heights: Map.of_pairs([(1, height)]) }, 200).is_empty()
+  expect not propose(Brief { ..plain, set_heights: Map.of_pairs([(1, height)]) }, 200).is_empty()
 }
 
 // The board is just wide enough for the name, which is a little taller than the phrase under it.
@@ -104,9 +104,9 @@ test "on a rectangle, handing one height back doesn't lose the layout for anothe
     taller = Mm(height + extra)
     marks = layout.set_letters(brief.phrases[0].letters, taller, 0, 0)
     brief.outline = outline.read(["rectangle", "{marks[name.size - 1].rect.right}", "500"])
-    brief.heights = Map.of_pairs([(1, taller), (2, Mm(height))])
+    brief.set_heights = Map.of_pairs([(1, taller), (2, Mm(height))])
     expect not propose(brief, 200).is_empty()
-    _ = brief.heights.swap_remove(1)
+    _ = brief.set_heights.swap_remove(1)
     layouts = propose(brief, 200)
     expect not layouts.is_empty() and layouts.all(found => rules.hold(brief, found))
   }
@@ -201,20 +201,20 @@ test "any heights of a layout can be set, and the name is then as large as it ca
   var brief = Brief { ..samples.brief_of(surface_of(shape, w, h), 20, [], phrases), min_height: 15 }
   usual = copy propose(brief, 200).last() else return
   for i, rank in brief.phrases.map(phrase => phrase.rank) {
-    if are_set[i] { brief.heights[rank] = usual.blocks[i].height }
+    if are_set[i] { brief.set_heights[rank] = usual.blocks[i].height }
   }
 
   layouts = propose(brief, 200)
   expect not layouts.is_empty() and layouts.all(found => rules.hold(brief, found))
-  if brief.heights.has(1) { return }
+  if brief.set_heights.has(1) { return }
 
   // With no height set, the name was only as large as whole rows allow. Corners keep to those rows.
-  if shape is :rectangle and brief.heights.is_empty() {
+  if shape is :rectangle and brief.set_heights.is_empty() {
     brief.outline = outline.read("corners 0,0 {w},0 {w},{h} 0,{h}".words().list())
   }
 
-  for i, block in layouts[0].blocks { brief.heights[brief.phrases[i].rank] = block.height }
-  brief.heights[1] = Mm(layouts[0].blocks[1].height + 1)
+  for i, block in layouts[0].blocks { brief.set_heights[brief.phrases[i].rank] = block.height }
+  brief.set_heights[1] = Mm(layouts[0].blocks[1].height + 1)
   expect propose(brief, 200).is_empty()
 }
 

@@ -43,7 +43,9 @@ pub fn wording(draft: Draft) -> Text {
     )
   }
 
-  for (rank, mm) in in_order(draft.heights) { out.add("Height of importance {rank}: {mm} mm\n") }
+  for (rank, mm) in in_order(draft.set_heights) {
+    out.add("Height of importance {rank}: {mm} mm\n")
+  }
 
   out
 }
@@ -106,7 +108,7 @@ pub fn no_fit(brief: Brief, tallest: Mm?, overfull: [Size], shop: Painter) -> Te
 // Each reason that a set height can't be given. It's empty if none of them is at fault.
 pub fn unmet_heights(brief: Brief, shortages: [Shortage], shop: Painter) -> Text {
   var out = ""
-  heights = in_order(brief.heights)
+  heights = in_order(brief.set_heights)
   for i, (rank, mm) in heights {
     refused = "! Importance {rank} can't be {mm} mm high"
     if mm < shop.least_height {
@@ -132,12 +134,12 @@ pub fn unmet_heights(brief: Brief, shortages: [Shortage], shop: Painter) -> Text
 fn too_little_room(brief: Brief, shortage: Shortage) -> Text {
   Shortage { panel, ranks } = shortage
   place = if brief.panels.is_empty() { "The surface" } else { "Panel {brief.panels[panel].name}" }
-  asked = in_order(brief.heights)
+  asked = in_order(brief.set_heights)
     .filter(((rank, _)) => ranks.has(rank))
     .map(((rank, mm)) => "importance {rank} at {mm} mm")
   holds_up_another = brief.phrases.any(phrase => {
     phrase.panel == panel
-      and not brief.heights.has(phrase.rank)
+      and not brief.set_heights.has(phrase.rank)
       and ranks.any(rank => phrase.rank < rank)
   })
 
