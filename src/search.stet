@@ -1,13 +1,15 @@
 // Tries letter heights. Phrases of one rank share a height, whichever panels they're in, and each
 // later rank is a step smaller, but never too small to read from the road. A rank whose height is
 // set has just that height, and holds the earlier ranks up to it.
+//
+// `heights` has one for each phrase, in order. The customer's own are the brief's `set_heights`.
 import ./alphabet { Extent }
 import ./brief { Brief }
-import ./layout { Block, Layout }
+import ./layout { Layout }
 import ./length { Mm }
-import ./phrase { Piece, Rank }
-import ./room { Grain, Room }
-import ./stack { Part, Strip }
+import ./phrase { Rank }
+import ./room
+import ./section { all_fit, lay_out, Section, sections_of }
 
 // `step` is a rank's height, as a percentage of the rank before it.
 table Style | step: Int | breaks_phrases: Bool {
@@ -15,9 +17,6 @@ table Style | step: Int | breaks_phrases: Bool {
   bold      | 45        | true
   unbroken  | 60        | false
 }
-
-// The phrases from `start` up to `end`, which share a panel or a surface that has none.
-data Section { panel: Size, start: Size, end: Size, space: Room? }
 
 // A panel, or a surface that has none, with too little room for the set heights of these ranks.
 pub data Shortage { panel: Size, ranks: List<Rank> }
@@ -29,10 +28,13 @@ pub data Advice { tallest: Mm?, overfull: List<Size> }
 // Returns a layout in each style that fits, without repeats. It's empty if the wording doesn't fit
 // even with every phrase at its least height, or if a set height is below that.
 pub fn propose(brief: Brief, line_gap: Extent) -> List<Layout> {
-  sections = sections_of(brief, room.grain_for(brief))
+  breakable = sections_of(brief, line_gap, room.grain_for(brief))
+  unbroken = breakable.map(section => section.unbroken())
   var layouts = List<Layout>()
   for style in Style.all {
-    if in_style(brief, sections, line_gap, style) is some(found) { layouts.push_unique(found) }
+    sections = if style.breaks_phrases { breakable[..] } else { unbroken[..] }
+    heights = largest_heights(style, brief, sections) else continue
+    layouts.push_unique(lay_out(sections, heights))
   }
 
   layouts
@@ -40,22 +42,20 @@ pub fn propose(brief: Brief, line_gap: Extent) -> List<Layout> {
 
 // Whether `propose` would return any, without the work of making them large.
 pub fn has_layout(brief: Brief, line_gap: Extent) -> Bool {
-  sections = sections_of(brief, room.grain_for(brief))
-  parts = parts_of(brief, :balanced)
-  starts(brief).any(heights => all_fit(sections, parts, heights, line_gap))
+  sections = sections_of(brief, line_gap, room.grain_for(brief))
+  starts(brief).any(heights => all_fit(sections, heights))
 }
 
 // Tries heights from `least` up. It works in rows, as an order with no height set does, so that
 // it's still good advice if the customer hands them back.
 pub fn advise(brief: Brief, line_gap: Extent, least: Mm) -> Advice {
-  sections = sections_of(brief, :rows)
-  parts = parts_of(brief, :balanced)
+  sections = sections_of(brief, line_gap, :rows)
   tallest = largest(least, brief.outline.height, height => {
-    all_fit(sections, parts, List.filled(parts.size, height), line_gap)
+    all_fit(sections, List.filled(brief.phrases.size, height))
   })
 
   overfull = sections.filter_map(section => {
-    if section.holds(parts, brief.min_height, Map(), line_gap) { none } else { section.panel }
+    if holds(section, brief.min_height, Map()) { none } else { section.panel }
   })
 
   Advice { tallest, overfull }
@@ -70,64 +70,47 @@ pub fn shortages(
   suggested: Mm?,
 ) -> List<Shortage> {
   if brief.set_heights.is_empty() { return [] }
-  parts = parts_of(brief, :balanced)
-  sections_of(brief, room.grain_for(brief)).filter_map(section => {
+  sections_of(brief, line_gap, room.grain_for(brief)).filter_map(section => {
     least = if overfull.has(section.panel) {
       suggested else brief.min_height
     } else {
       brief.min_height
     }
 
-    ranks = section.blamed_ranks(parts, least, brief.set_heights, line_gap)
+    ranks = blamed_ranks(section, least, brief.set_heights)
     if ranks.is_empty() { none } else { Shortage { panel: section.panel, ranks } }
   })
 }
 
 // The ranks whose set heights don't fit here even alone, or else all that fail to fit together.
-fn Section.blamed_ranks(
-  self,
-  parts: [Part],
-  least: Mm,
-  set_heights: Map<Rank, Mm>,
-  line_gap: Extent,
-) -> List<Rank> {
-  if @holds(parts, least, set_heights, line_gap) { return [] }
+fn blamed_ranks(section: Section, least: Mm, set_heights: Map<Rank, Mm>) -> List<Rank> {
+  if holds(section, least, set_heights) { return [] }
 
   alone = set_heights.filter((rank, height) => {
     only = Map.of_pairs([(rank, height)])
-    not @bearing(parts, least, only).is_empty() and not @holds(parts, least, only, line_gap)
+    not bearing(section, least, only).is_empty() and not holds(section, least, only)
   })
 
-  (if alone.is_empty() { @bearing(parts, least, set_heights) } else { alone }).keys().sorted()
+  (if alone.is_empty() { bearing(section, least, set_heights) } else { alone }).keys().sorted()
 }
 
 // A height bears on this section if it's the least that one of the phrases here can have.
-fn Section.bearing(self, parts: [Part], least: Mm, set_heights: Map<Rank, Mm>) -> Map<Rank, Mm> {
+fn bearing(section: Section, least: Mm, set_heights: Map<Rank, Mm>) -> Map<Rank, Mm> {
   set_heights.filter((rank, height) => {
-    parts[@start..@end].any(
-      part => part.phrase.rank <= rank
-        and least_height(part.phrase.rank, least, set_heights) == height
-    )
+    section.ranks()
+      .any(other => other <= rank and least_height(other, least, set_heights) == height)
   })
 }
 
 // Whether this section's phrases fit at their least heights.
-fn Section.holds(
-  self,
-  parts: [Part],
-  least: Mm,
-  set_heights: Map<Rank, Mm>,
-  line_gap: Extent,
-) -> Bool {
-  heights = parts.map(part => least_height(part.phrase.rank, least, set_heights))
-  @pack(parts, heights, line_gap) is not none
+fn holds(section: Section, least: Mm, set_heights: Map<Rank, Mm>) -> Bool {
+  section.fits(section.ranks().map(rank => least_height(rank, least, set_heights)))
 }
 
-fn in_style(brief: Brief, sections: [Section], line_gap: Extent, style: Style) -> Layout? {
-  parts = parts_of(brief, style)
+// Makes the phrases as large as this style and their room allow.
+fn largest_heights(style: Style, brief: Brief, sections: [Section]) -> List<Mm>? {
   ranks = Set.of(brief.phrases.map(phrase => phrase.rank)).keys().sorted()
-  var heights =
-    copy try starts(brief).first_where(tried => all_fit(sections, parts, tried, line_gap))
+  var heights = copy try starts(brief).first_where(tried => all_fit(sections, tried))
 
   // The first rank leads all of the others. Then each set one leads those after it, so that they
   // can come within a step of it, however little room the first had.
@@ -142,14 +125,14 @@ fn in_style(brief: Brief, sections: [Section], line_gap: Extent, style: Style) -
       growing = ranks[first..last + 1]
       before = copy heights
       top = try largest(top, brief.outline.height, tried => {
-        all_fit(sections, parts, grown(before, brief, growing, tried, style), line_gap)
+        all_fit(sections, grown(before, brief, growing, tried, style))
       })
 
       heights = grown(before, brief, growing, top, style)
     }
   }
 
-  Layout { blocks: sections.flat_map(section => section.place(brief, parts, heights, line_gap)) }
+  heights
 }
 
 // The heights that the phrases may grow from, beginning with the least. There are none if a set
@@ -188,49 +171,6 @@ fn least_height(rank: Rank, min_height: Mm, set_heights: Map<Rank, Mm>) -> Mm {
   }
 
   least
-}
-
-// An empty panel has no section, so it can't be too small.
-fn sections_of(brief: Brief, grain: Grain) -> List<Section> {
-  var sections = List<Section>()
-  for run in brief.phrases.chunks_by(phrase => phrase.panel) {
-    panel = run[0].panel
-    start: Size = sections.last()?.end else 0
-    space = room.of(brief, brief.area(panel), grain)
-    sections.push(Section { panel, start, end: start + run.size, space })
-  }
-
-  sections
-}
-
-fn all_fit(sections: [Section], parts: [Part], heights: [Mm], line_gap: Extent) -> Bool {
-  sections.all(section => section.pack(parts, heights, line_gap) is not none)
-}
-
-// `parts` and `heights` are those of the whole sign, here and in `place`.
-fn Section.pack(self, parts: [Part], heights: [Mm], line_gap: Extent) -> List<Strip>? {
-  stack.pack(try @space, parts[@start..@end], heights[@start..@end], line_gap)
-}
-
-fn Section.place(
-  self,
-  brief: Brief,
-  parts: [Part],
-  heights: [Mm],
-  line_gap: Extent,
-) -> List<Block> {
-  strips = @pack(parts, heights, line_gap) else panic("these heights were tried")
-  space = @space else panic("lines were packed into it")
-  area = brief.area(@panel)
-  middle = (area.left + area.right) / 2
-  stack.place(space, parts[@start..@end], heights[@start..@end], strips, middle).blocks
-}
-
-fn parts_of(brief: Brief, style: Style) -> List<Part> {
-  brief.phrases.map(phrase => {
-    whole: List<Piece> = [Piece { start: 0, end: phrase.letters.size }]
-    Part { phrase, pieces: if style.breaks_phrases { phrase.pieces() } else { whole } }
-  })
 }
 
 // Raises these ranks, so that the first is `top` high and each other is a step smaller. No rank's

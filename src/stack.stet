@@ -1,7 +1,7 @@
 // Breaks the phrases into lines at heights that are already chosen, and stacks the lines from the
 // top of their room to the bottom.
 import ./alphabet { at_height, Extent }
-import ./layout { Block, Layout, Line }
+import ./layout { Block, Line }
 import ./length { Mm }
 import ./phrase { Phrase, Piece }
 import ./room { Room, Span }
@@ -119,7 +119,14 @@ fn descent(phrase: Phrase, height: Mm) -> Int {
 }
 
 // Shares out the height that `pack` left over, and centers each line in the span that it's in.
-pub fn place(room: Room, parts: [Part], heights: [Mm], strips: [Strip], middle: Int) -> Layout {
+// Returns a block for each part.
+pub fn place(
+  room: Room,
+  parts: [Part],
+  heights: [Mm],
+  strips: [Strip],
+  middle: Int,
+) -> List<Block> {
   var blocks = heights.map(height => Block { height, lines: [] }), center = middle
   for i, row in spread(room, strips, parts.size) {
     strip = strips[i]
@@ -141,7 +148,7 @@ pub fn place(room: Room, parts: [Part], heights: [Mm], strips: [Strip], middle: 
     blocks[strip.part].lines.push(Line { start, baseline, marks })
   }
 
-  Layout { blocks }
+  blocks
 }
 
 // Returns each strip's final row. The spare rows go above, between and below the phrases.

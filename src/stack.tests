@@ -1,4 +1,5 @@
 import ./brief { Brief }
+import ./layout { Layout }
 import ./rules
 import ./samples
 
@@ -6,7 +7,7 @@ fn stacked(brief: Brief, heights: [Mm]) -> Layout? {
   space = try room.of(brief, brief.area(0), :rows)
   parts = brief.phrases.map(phrase => Part { phrase, pieces: phrase.pieces() })
   strips = try pack(space, parts, heights, 200)
-  found = place(space, parts, heights, strips, brief.outline.width / 2)
+  found = Layout { blocks: place(space, parts, heights, strips, brief.outline.width / 2) }
   if not rules.hold(brief, found) { panic("the layout breaks a rule") }
   found
 }
