@@ -5,6 +5,7 @@
 // `heights` has one for each phrase, in order. The customer's own are the brief's `set_heights`.
 import ./alphabet { Extent }
 import ./brief { Brief }
+import ./height { least_height, SetHeight }
 import ./layout { Layout }
 import ./length { Mm }
 import ./phrase { Rank }
@@ -43,7 +44,7 @@ pub fn propose(brief: Brief, line_gap: Extent) -> List<Layout> {
 // Whether `propose` would return any, without the work of making them large.
 pub fn has_layout(brief: Brief, line_gap: Extent) -> Bool {
   sections = sections_of(brief, line_gap, room.grain_for(brief))
-  starts(brief).any(heights => all_fit(sections, heights))
+  starting_heights(brief, sections) is not none
 }
 
 // Tries heights from `least` up. It works in rows, as an order with no height set does, so that
@@ -55,7 +56,7 @@ pub fn advise(brief: Brief, line_gap: Extent, least: Mm) -> Advice {
   })
 
   overfull = sections.filter_map(section => {
-    if holds(section, brief.min_height, Map()) { none } else { section.panel }
+    if holds(section, brief.min_height, []) { none } else { section.panel }
   })
 
   Advice { tallest, overfull }
@@ -77,40 +78,40 @@ pub fn shortages(
       brief.min_height
     }
 
-    ranks = blamed_ranks(section, least, brief.set_heights)
+    ranks = blamed_ranks(section, least, height.in_order(brief.set_heights))
     if ranks.is_empty() { none } else { Shortage { panel: section.panel, ranks } }
   })
 }
 
 // The ranks whose set heights don't fit here even alone, or else all that fail to fit together.
-fn blamed_ranks(section: Section, least: Mm, set_heights: Map<Rank, Mm>) -> List<Rank> {
+fn blamed_ranks(section: Section, least: Mm, set_heights: [SetHeight]) -> List<Rank> {
   if holds(section, least, set_heights) { return [] }
 
-  alone = set_heights.filter((rank, height) => {
-    only = Map.of_pairs([(rank, height)])
-    not bearing(section, least, only).is_empty() and not holds(section, least, only)
+  alone = set_heights.filter(asked => {
+    not bearing(section, least, [asked]).is_empty() and not holds(section, least, [asked])
   })
 
-  (if alone.is_empty() { bearing(section, least, set_heights) } else { alone }).keys().sorted()
+  (if alone.is_empty() { bearing(section, least, set_heights) } else { alone }).map(
+    asked => asked.rank
+  )
 }
 
 // A height bears on this section if it's the least that one of the phrases here can have.
-fn bearing(section: Section, least: Mm, set_heights: Map<Rank, Mm>) -> Map<Rank, Mm> {
-  set_heights.filter((rank, height) => {
-    section.ranks()
-      .any(other => other <= rank and least_height(other, least, set_heights) == height)
-  })
+fn bearing(section: Section, least: Mm, set_heights: [SetHeight]) -> List<SetHeight> {
+  set_heights.filter(asked => section.ranks().any(rank => {
+    asked.holds_up(rank) and least_height(rank, least, set_heights) == asked.mm
+  }))
 }
 
 // Whether this section's phrases fit at their least heights.
-fn holds(section: Section, least: Mm, set_heights: Map<Rank, Mm>) -> Bool {
+fn holds(section: Section, least: Mm, set_heights: [SetHeight]) -> Bool {
   section.fits(section.ranks().map(rank => least_height(rank, least, set_heights)))
 }
 
 // Makes the phrases as large as this style and their room allow.
 fn largest_heights(style: Style, brief: Brief, sections: [Section]) -> List<Mm>? {
   ranks = Set.of(brief.phrases.map(phrase => phrase.rank)).keys().sorted()
-  var heights = copy try starts(brief).first_where(tried => all_fit(sections, tried))
+  var heights = try starting_heights(brief, sections)
 
   // The first rank leads all of the others. Then each set one leads those after it, so that they
   // can come within a step of it, however little room the first had.
@@ -135,21 +136,27 @@ fn largest_heights(style: Style, brief: Brief, sections: [Section]) -> List<Mm>?
   heights
 }
 
-// The heights that the phrases may grow from, beginning with the least. There are none if a set
-// height is below that.
-fn starts(brief: Brief) -> List<List<Mm>> {
-  if brief.set_heights.any(
-    (rank, height) => height < least_height(rank, brief.min_height, brief.set_heights)
-  ) {
-    return []
+// The first heights that fit, of those that the phrases may grow from.
+fn starting_heights(brief: Brief, sections: [Section]) -> List<Mm>? {
+  set_heights = height.in_order(brief.set_heights)
+  if not set_heights.all(asked => asked.is_allowed(brief)) { return none }
+
+  least = brief.phrases.map(phrase => least_height(phrase.rank, brief.min_height, set_heights))
+  choices: List<List<Mm>> = match room.grain_for(brief) {
+    :rows => [least]
+    :millimeters => with_extra_millimeters(least, brief)
   }
 
-  least =
-    brief.phrases.map(phrase => least_height(phrase.rank, brief.min_height, brief.set_heights))
-  var found: List<List<Mm>> = [least]
-  if room.grain_for(brief) is :rows { return found }
+  choices.first_where(heights => all_fit(sections, heights))
+}
 
-  // Overlaps are rounded, so a line can be narrower when it's a millimeter taller.
+// Returns `least`, and then each way to add a millimeter to ranks that aren't set and still keep
+// the ranks in order. Overlaps are rounded, so a line can be narrower when it's that much taller.
+//
+// A run of n such ranks with no set one between them has n + 1 ways, and the runs multiply. With
+// nine ranks that's at most 36 in all, as when 3 and 6 are set.
+fn with_extra_millimeters(least: [Mm], brief: Brief) -> List<List<Mm>> {
+  var found: List<List<Mm>> = [copy least]
   for i, phrase in brief.phrases {
     taller = Mm.of(least[i] + 1) else continue
     if brief.set_heights.any((rank, mm) => rank <= phrase.rank and mm < taller) { continue }
@@ -161,16 +168,6 @@ fn starts(brief: Brief) -> List<List<Mm>> {
   }
 
   found
-}
-
-// A phrase is no shorter than a height that's set for its own rank or a later one.
-fn least_height(rank: Rank, min_height: Mm, set_heights: Map<Rank, Mm>) -> Mm {
-  var least = min_height
-  for other, height in set_heights {
-    if other >= rank { least = max(least, height) }
-  }
-
-  least
 }
 
 // Raises these ranks, so that the first is `top` high and each other is a step smaller. No rank's

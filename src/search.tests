@@ -112,6 +112,23 @@ test "on a rectangle, handing one height back doesn't lose the layout for anothe
   }
 }
 
+test "there are at most 36 mixtures of extra millimeters, whichever ranks are set" {
+  phrases = List.filled_by(9, i => "{i + 1} I")
+  plain = samples.brief_of("rectangle 1m 1m", 0, [], phrases.map(text => text[..]))
+  counts = List.filled_by(511, choice => {
+    var brief = copy plain
+    for i in 0..9 {
+      if ((choice + 1) >> i) % 2 == 1 { brief.set_heights[Rank(i + 1)] = Mm(100 - i) }
+    }
+
+    set_heights = height.in_order(brief.set_heights)
+    least = brief.phrases.map(phrase => least_height(phrase.rank, brief.min_height, set_heights))
+    with_extra_millimeters(least, brief).size
+  })
+
+  expect counts.max() == 36
+}
+
 // ## Generated signs
 // These are judged by plain arithmetic on the real shapes, as well as by rules.stet.
 
