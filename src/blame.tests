@@ -1,8 +1,19 @@
-// Judges which set heights a refusal names, by what the same customer is told for other orders.
 import random
 import ./conversations/helpers { after_request }
 import ./customers { Request }
-import ./painter { Painter }
+import ./samples
+
+test "wording that can't be read from the road gets no layout" {
+  brief = samples.brief_of("rectangle 400 300", 50, [], ["1 +233 24 412 3456"])
+  expect search.propose(brief, 200).is_empty()
+  tallest = advise(brief, 200, 10).tallest else panic("it fits at some height")
+  expect not search.propose(Brief { ..brief, min_height: tallest }, 200).is_empty()
+  expect search.propose(Brief { ..brief, min_height: tallest + 1 }, 200).is_empty()
+  expect advise(brief, 200, tallest + 1).tallest is none
+}
+
+// ## Generated refusals
+// Which set heights they name is judged by what the same customer is told for other orders.
 
 // The reply to `yes`, without its question.
 fn verdict(request: Request, shop: Painter) -> List<Text> {

@@ -2,7 +2,8 @@
 // with "? " and asks the next question, and a refusal begins with "! ".
 import cores
 import unicode
-import ./brief { Brief, Draft }
+import ./blame
+import ./brief { Draft }
 import ./chalk
 import ./harm
 import ./height
@@ -15,7 +16,7 @@ import ./panel
 import ./phrase
 import ./refusal { Refusal }
 import ./road { Road }
-import ./search { Advice }
+import ./search
 import ./show
 
 table Topic | question: Str {
@@ -224,31 +225,9 @@ fn Dialogue.confirm_spelling(edit self, shop: Painter) -> Text {
     return @outcome(shop)
   }
 
-  reasons = cores.compute(() => why_no_layout(brief, shop)) else fail busy()
+  reasons = cores.compute(() => blame.why_no_layout(brief, shop)) else fail busy()
   @order.confirm_spelling([])
-  reasons
-}
-
-fn why_no_layout(brief: Brief, shop: Painter) -> Text {
-  Advice { tallest, overfull } = search.advise(brief, shop.line_gap, shop.least_height)
-  advice = show.no_fit(brief, tallest, overfull, shop)
-
-  // The set heights are judged by the least height at the distance that the advice gives.
-  fits_anyway = tallest is some(mm) and mm >= brief.min_height
-  suggested = if tallest is some(mm) and not fits_anyway {
-    shop.readable_at_reach(mm)
-  } else {
-    none
-  }
-
-  if suggested is some(min_height)
-      and search.has_layout(Brief { ..brief, min_height }, shop.line_gap) {
-    return advice
-  }
-
-  shortages = search.shortages(brief, shop.line_gap, overfull, suggested)
-  unmet = show.unmet_heights(brief, shortages, shop)
-  if fits_anyway and not unmet.is_empty() { unmet } else { unmet + advice }
+  reasons.map(reason => show.reason(reason, brief, shop)).join("")
 }
 
 fn busy() -> Refusal {

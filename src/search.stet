@@ -5,7 +5,7 @@
 // `heights` has one for each phrase, in order. The customer's own are the brief's `set_heights`.
 import ./alphabet { Extent }
 import ./brief { Brief }
-import ./height { least_height, SetHeight }
+import ./height { least_height }
 import ./layout { Layout }
 import ./length { Mm }
 import ./phrase { Rank }
@@ -18,13 +18,6 @@ table Style | step: Int | breaks_phrases: Bool {
   bold      | 45        | true
   unbroken  | 60        | false
 }
-
-// A panel, or a surface that has none, with too little room for the set heights of these ranks.
-pub data Shortage { panel: Size, ranks: List<Rank> }
-
-// The greatest height at which all of the wording fits, and the panels whose phrases don't at the
-// least readable one. A surface with no panels counts as panel 0.
-pub data Advice { tallest: Mm?, overfull: List<Size> }
 
 // Returns a layout in each style that fits, without repeats. It's empty if the wording doesn't fit
 // even with every phrase at its least height, or if a set height is below that.
@@ -42,70 +35,8 @@ pub fn propose(brief: Brief, line_gap: Extent) -> List<Layout> {
 }
 
 // Whether `propose` would return any, without the work of making them large.
-pub fn has_layout(brief: Brief, line_gap: Extent) -> Bool {
-  sections = sections_of(brief, line_gap, room.grain_for(brief))
+pub fn has_layout(brief: Brief, sections: [Section]) -> Bool {
   starting_heights(brief, sections) is not none
-}
-
-// Tries heights from `least` up. It works in rows, as an order with no height set does, so that
-// it's still good advice if the customer hands them back.
-pub fn advise(brief: Brief, line_gap: Extent, least: Mm) -> Advice {
-  sections = sections_of(brief, line_gap, :rows)
-  tallest = largest(least, brief.outline.height, height => {
-    all_fit(sections, List.filled(brief.phrases.size, height))
-  })
-
-  overfull = sections.filter_map(section => {
-    if holds(section, brief.min_height, []) { none } else { section.panel }
-  })
-
-  Advice { tallest, overfull }
-}
-
-// Where the set heights leave too little room. A panel that's `overfull` anyway is tried with the
-// least height at the `suggested` distance, so that a set height isn't blamed for that.
-pub fn shortages(
-  brief: Brief,
-  line_gap: Extent,
-  overfull: [Size],
-  suggested: Mm?,
-) -> List<Shortage> {
-  if brief.set_heights.is_empty() { return [] }
-  sections_of(brief, line_gap, room.grain_for(brief)).filter_map(section => {
-    least = if overfull.has(section.panel) {
-      suggested else brief.min_height
-    } else {
-      brief.min_height
-    }
-
-    ranks = blamed_ranks(section, least, height.in_order(brief.set_heights))
-    if ranks.is_empty() { none } else { Shortage { panel: section.panel, ranks } }
-  })
-}
-
-// The ranks whose set heights don't fit here even alone, or else all that fail to fit together.
-fn blamed_ranks(section: Section, least: Mm, set_heights: [SetHeight]) -> List<Rank> {
-  if holds(section, least, set_heights) { return [] }
-
-  alone = set_heights.filter(asked => {
-    not bearing(section, least, [asked]).is_empty() and not holds(section, least, [asked])
-  })
-
-  (if alone.is_empty() { bearing(section, least, set_heights) } else { alone }).map(
-    asked => asked.rank
-  )
-}
-
-// A height bears on this section if it's the least that one of the phrases here can have.
-fn bearing(section: Section, least: Mm, set_heights: [SetHeight]) -> List<SetHeight> {
-  set_heights.filter(asked => section.ranks().any(rank => {
-    asked.holds_up(rank) and least_height(rank, least, set_heights) == asked.mm
-  }))
-}
-
-// Whether this section's phrases fit at their least heights.
-fn holds(section: Section, least: Mm, set_heights: [SetHeight]) -> Bool {
-  section.fits(section.ranks().map(rank => least_height(rank, least, set_heights)))
 }
 
 // Makes the phrases as large as this style and their room allow.
@@ -188,7 +119,7 @@ fn grown(take heights: List<Mm>, brief: Brief, ranks: [Rank], top: Mm, style: St
 
 // The largest height that fits, supposing that any smaller one does too. Only a height that has
 // been tried is returned.
-fn largest(least: Mm, most: Mm, fits: fn(Mm) -> Bool) -> Mm? {
+pub fn largest(least: Mm, most: Mm, fits: fn(Mm) -> Bool) -> Mm? {
   if not fits(least) { return none }
   var low = least, high = most
   while low < high {

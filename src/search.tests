@@ -30,15 +30,6 @@ test "a long telephone number doesn't hold down the name" {
   expect heights[0] > 300 and heights[1] < 70
 }
 
-test "wording that can't be read from the road gets no layout" {
-  brief = samples.brief_of("rectangle 400 300", 50, [], ["1 +233 24 412 3456"])
-  expect propose(brief, 200).is_empty()
-  tallest = advise(brief, 200, 10).tallest else panic("it fits at some height")
-  expect not propose(Brief { ..brief, min_height: tallest }, 200).is_empty()
-  expect propose(Brief { ..brief, min_height: tallest + 1 }, 200).is_empty()
-  expect advise(brief, 200, tallest + 1).tallest is none
-}
-
 // ## Set heights
 
 // The heights in each layout, on a wall that's 20 m wide.

@@ -1,13 +1,14 @@
 // What the customer reads. Each function returns whole lines.
 import ./alphabet { Alphabet }
+import ./blame { Advice, Reason, Shortage }
 import ./brief { Brief, Draft }
 import ./estimate { Rates }
+import ./height { SetHeight }
 import ./layout { Layout }
-import ./length { Mm }
+import ./length
 import ./painter { Painter }
 import ./panel { Panel }
-import ./phrase { Phrase, Rank }
-import ./search { Shortage }
+import ./phrase { Phrase }
 import ./sketch
 
 pub fn surface(draft: Draft) -> Text {
@@ -43,15 +44,11 @@ pub fn wording(draft: Draft) -> Text {
     )
   }
 
-  for (rank, mm) in in_order(draft.set_heights) {
-    out.add("Height of importance {rank}: {mm} mm\n")
+  for asked in height.in_order(draft.set_heights) {
+    out.add("Height of importance {asked.rank}: {asked.mm} mm\n")
   }
 
   out
-}
-
-fn in_order(heights: Map<Rank, Mm>) -> List<(Rank, Mm)> {
-  heights.map((rank, mm) => (rank, mm)).sorted()
 }
 
 // Names a phrase's panel after two spaces, which no wording has.
@@ -95,56 +92,37 @@ pub fn offer(brief: Brief, layouts: [Layout], shop: Painter) -> Text {
   out
 }
 
-// `tallest` is the height at which the wording does fit, if there's one.
-pub fn no_fit(brief: Brief, tallest: Mm?, overfull: [Size], shop: Painter) -> Text {
-  named = overfull.filter_map(at => brief.panels.get(at))
-  blame = named.map(panel => " Panel {panel.name} has too little room.").join("")
-  height = tallest
-    else return "! The wording doesn't fit, even in the painter's smallest letters.{blame}\n"
-  reach = shop.reach_in_meters(height)
-  "! The wording doesn't fit in {brief.min_height} mm letters. It fits in {height} mm letters, which read from {reach} m.{blame}\n"
-}
-
-// Each reason that a set height can't be given. It's empty if none of them is at fault.
-pub fn unmet_heights(brief: Brief, shortages: [Shortage], shop: Painter) -> Text {
-  var out = ""
-  heights = in_order(brief.set_heights)
-  for i, (rank, mm) in heights {
-    refused = "! Importance {rank} can't be {mm} mm high"
-    if mm < shop.least_height {
-      out.add("{refused}, because the painter paints no letter under {shop.least_height} mm.\n")
-    } else if mm < brief.min_height {
-      reach = shop.reach_in_meters(mm)
-      out.add(
-        "{refused}, because that reads from only {reach} m. The road needs {brief.min_height} mm.\n"
-      )
-    }
-
-    if heights[..i].min_by(((_, height)) => height) is some((greater, limit)) and mm > limit {
-      out.add(
-        "{refused} while importance {greater} is {limit} mm, because a less important phrase is never taller.\n"
-      )
-    }
+// One reason that there's no layout.
+pub fn reason(why: Reason, brief: Brief, shop: Painter) -> Text {
+  sentences = match why {
+    :unpaintable(asked) =>
+      "{refused(asked)}, because the painter paints no letter under {shop.least_height} mm."
+    :unreadable(asked) => "{refused(asked)}, because that reads from only {shop.reach_in_meters(asked.mm)} m. The road needs {brief.min_height} mm."
+    :out_of_order(asked, greater) => "{refused(asked)} while importance {greater.rank} is {greater.mm} mm, because a less important phrase is never taller."
+    :too_little_room(shortage) => too_little_room(shortage, brief)
+    :no_fit(advice) => no_fit(advice, brief, shop)
   }
 
-  for shortage in shortages { out.add(too_little_room(brief, shortage)) }
-  out
+  "! {sentences}\n"
 }
 
-fn too_little_room(brief: Brief, shortage: Shortage) -> Text {
-  Shortage { panel, ranks } = shortage
-  place = if brief.panels.is_empty() { "The surface" } else { "Panel {brief.panels[panel].name}" }
-  asked = in_order(brief.set_heights)
-    .filter(((rank, _)) => ranks.has(rank))
-    .map(((rank, mm)) => "importance {rank} at {mm} mm")
-  holds_up_another = brief.phrases.any(phrase => {
-    phrase.panel == panel
-      and not brief.set_heights.has(phrase.rank)
-      and ranks.any(rank => phrase.rank < rank)
-  })
+fn refused(asked: SetHeight) -> Text { "Importance {asked.rank} can't be {asked.mm} mm high" }
 
+fn too_little_room(shortage: Shortage, brief: Brief) -> Text {
+  Shortage { panel, blamed, holds_up_another } = shortage
+  place = if brief.panels.is_empty() { "The surface" } else { "Panel {brief.panels[panel].name}" }
+  named = blamed.map(asked => "importance {asked.rank} at {asked.mm} mm")
   why = if holds_up_another { " A more important phrase has to be at least as tall." } else { "" }
-  "! {place} has too little room for its wording with {asked.join(" and ")}.{why}\n"
+  "{place} has too little room for its wording with {named.join(" and ")}.{why}"
+}
+
+fn no_fit(advice: Advice, brief: Brief, shop: Painter) -> Text {
+  named = advice.overfull.filter_map(at => brief.panels.get(at))
+  full = named.map(panel => " Panel {panel.name} has too little room.").join("")
+  mm = advice.tallest
+    else return "The wording doesn't fit, even in the painter's smallest letters.{full}"
+  reach = shop.reach_in_meters(mm)
+  "The wording doesn't fit in {brief.min_height} mm letters. It fits in {mm} mm letters, which read from {reach} m.{full}"
 }
 
 pub fn price(confirmed: Layout, rates: Rates) -> Text {
