@@ -2,11 +2,10 @@
 import ./geometry { Rect }
 import ./harm
 import ./length { Mm }
-import ./obstacle { Obstacle }
 import ./outline { Outline }
-import ./panel { Panel }
 import ./phrase { Phrase, Rank }
 import ./refusal { Refusal }
+import ./region { Region }
 import ./road { Road }
 
 const max_obstacles = 50
@@ -17,9 +16,9 @@ const max_phrases = 20
 pub data Brief {
   outline: Outline,
   margin: Mm,
-  obstacles: List<Obstacle>,
+  obstacles: List<Region>,
   min_height: Mm,
-  panels: List<Panel>,
+  panels: List<Region>,
   phrases: List<Phrase>,
   set_heights: Map<Rank, Mm> = Map(),  // by importance
 }
@@ -37,9 +36,9 @@ pub fn Brief.area(self, panel: Size) -> Rect {
 pub data Draft {
   outline: Outline? = none,
   margin: Mm? = none,
-  obstacles: List<Obstacle> = [],
+  obstacles: List<Region> = [],
   road: Road? = none,
-  panels: List<Panel> = [],
+  panels: List<Region> = [],
   phrases: List<Phrase> = [],
   set_heights: Map<Rank, Mm> = Map(),
 }
@@ -72,7 +71,7 @@ pub fn Draft.brief(self) -> Brief? {
 pub fn Draft.set_outline(edit self, take shape: Outline) {
   claim if old harm.misplaces_no_panel(self) { harm.misplaces_no_panel(self) }
 
-  if @obstacles.find_where(obstacle => obstacle.is_beyond(shape)) is some(i) {
+  if @obstacles.find_where(obstacle => obstacle.starts_beyond(shape)) is some(i) {
     fail Refusal(
       "Obstacle {i + 1} would be off that surface. Correct the size, or type change obstacles."
     )
@@ -87,11 +86,11 @@ pub fn Draft.set_outline(edit self, take shape: Outline) {
   @outline = shape
 }
 
-pub fn Draft.add_obstacle(edit self, take obstacle: Obstacle) {
+pub fn Draft.add_obstacle(edit self, take obstacle: Region) {
   if @obstacles.size >= max_obstacles { fail Refusal("The most is {max_obstacles} obstacles.") }
 
   // This is likely a slip of units, and would leave the real obstacle to be painted over.
-  if @outline is some(shape) and obstacle.is_beyond(shape) {
+  if @outline is some(shape) and obstacle.starts_beyond(shape) {
     fail Refusal("That's off the surface, which is {shape.width} by {shape.height} mm.")
   }
 
@@ -99,7 +98,7 @@ pub fn Draft.add_obstacle(edit self, take obstacle: Obstacle) {
 }
 
 // Adds a panel, or changes the measurements of the one that has its name.
-pub fn Draft.set_panel(edit self, take panel: Panel) {
+pub fn Draft.set_panel(edit self, take panel: Region) {
   claim if old harm.misplaces_no_panel(self) { harm.misplaces_no_panel(self) }
   claim if succeeds { @panels.has(old panel) }
 
@@ -124,7 +123,7 @@ pub fn Draft.set_panel(edit self, take panel: Panel) {
 
 fn Draft.find_panel(self, name: Str) -> Size? { @panels.find_where(panel => panel.name == name) }
 
-fn check_order(earlier: Panel, later: Panel) {
+fn check_order(earlier: Region, later: Region) {
   if not later.follows(earlier) {
     fail Refusal(
       "Panel {later.name} is read after panel {earlier.name}, so it has to be wholly below it or wholly to its right."

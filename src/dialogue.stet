@@ -8,13 +8,12 @@ import ./chalk
 import ./harm
 import ./height
 import ./length
-import ./obstacle
 import ./order { Order }
 import ./outline
 import ./painter { Painter }
-import ./panel
 import ./phrase
 import ./refusal { Refusal }
+import ./region
 import ./road { Road }
 import ./search
 import ./show
@@ -170,7 +169,7 @@ fn record(edit draft: Draft, topic: Topic, line: Str, shop: Painter) {
     (:distance, [word]) => draft.road = Road(length.read_distance(word), shop)
     (:margin | :distance, _) => fail Refusal("Give one length, with no space before its unit.")
     (:obstacles, ["remove", number]) => draft.remove_obstacle(number)
-    (:obstacles, _) => draft.add_obstacle(obstacle.read(words))
+    (:obstacles, _) => draft.add_obstacle(region.read_obstacle(words))
     (:wording | :panels, ["put", number, name]) => draft.put_phrase(number, name)
     (:wording, ["height", ..]) => {
       (rank, mm) = height.read(words[1..])
@@ -181,7 +180,7 @@ fn record(edit draft: Draft, topic: Topic, line: Str, shop: Painter) {
       draft.replace_phrase(number, phrase.read(as_typed[2..], shop.alphabet))
     (:wording, _) => draft.add_phrase(phrase.read(as_typed, shop.alphabet))
     (:panels, ["remove", number]) => draft.remove_panel(number)
-    (:panels, _) => draft.set_panel(panel.read(words))
+    (:panels, _) => draft.set_panel(region.read_panel(words))
   }
 }
 

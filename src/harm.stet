@@ -4,9 +4,9 @@ import ./alphabet { Letter }
 import ./brief { Brief, Draft }
 import ./geometry { Edge, Rect }
 import ./layout { Block, Line, Mark }
-import ./obstacle { Obstacle }
 import ./outline { Outline }
 import ./phrase { Phrase, Rank }
+import ./region { Region }
 import ./road { Road }
 
 // Every letter of the phrase is on some line. Only a space may be left out.
@@ -274,7 +274,7 @@ pub spec fn is_met(edge: Edge, x: Int, y: Int) -> Bool {
 }
 
 // No square millimeter of the obstacle is in the letter or its margin.
-pub spec fn keeps_off(letter: Rect, margin: Int, obstacle: Obstacle) -> Bool {
+pub spec fn keeps_off(letter: Rect, margin: Int, obstacle: Region) -> Bool {
   every x in obstacle.left..obstacle.left + obstacle.width {
     every y in obstacle.top..obstacle.top + obstacle.height {
       not (letter.left - margin <= x < letter.right + margin

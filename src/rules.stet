@@ -6,8 +6,8 @@ import ./geometry { Rect }
 import ./harm
 import ./layout { Block, Layout, Line, Mark }
 import ./length { Mm }
-import ./panel { Panel }
 import ./phrase { Phrase }
+import ./region { Region }
 
 pub fn hold(brief: Brief, layout: Layout) -> Bool {
   claim if result { layout.blocks.size == brief.phrases.size }
@@ -186,7 +186,7 @@ fn is_in_order(blocks: [Block], brief: Brief) -> Bool {
   }
 }
 
-fn may_precede(earlier: Size, later: Size, panels: [Panel]) -> Bool {
+fn may_precede(earlier: Size, later: Size, panels: [Region]) -> Bool {
   earlier == later or (earlier < later < panels.size and panels[later].follows(panels[earlier]))
 }
 

@@ -3,11 +3,10 @@ import json
 import ./alphabet { Glyph }
 import ./brief { Brief }
 import ./length { Mm }
-import ./obstacle
 import ./outline
 import ./painter { Painter }
-import ./panel
 import ./phrase
+import ./region
 
 pub const painter_file: [u8] = embed "../painter.json"
 
@@ -29,7 +28,7 @@ pub fn brief_of(surface: Str, margin: Mm, obstacles: [Str], phrases: [Str]) -> B
   Brief {
     outline: outline.read(surface.words().list()),
     margin,
-    obstacles: obstacles.map(answer => obstacle.read(answer.words().list())),
+    obstacles: obstacles.map(answer => region.read_obstacle(answer.words().list())),
     min_height: 40,
     panels: [],
     phrases: phrases.map(answer => phrase.read(answer.words().list(), known)),
@@ -38,7 +37,7 @@ pub fn brief_of(surface: Str, margin: Mm, obstacles: [Str], phrases: [Str]) -> B
 
 // `chosen` has the index of each phrase's panel.
 pub fn in_panels(take brief: Brief, panels: [Str], chosen: [Size]) -> Brief {
-  brief.panels = panels.map(answer => panel.read(answer.words().list()))
+  brief.panels = panels.map(answer => region.read_panel(answer.words().list()))
   for i, at in chosen { brief.phrases[i].panel = at }
   brief
 }

@@ -1,7 +1,7 @@
 import random
 import ./geometry { Rect }
-import ./obstacle { Obstacle }
 import ./outline
+import ./region { Region }
 import ./rules
 import ./samples { is_on, Shape, surface_of }
 import ./sketch
@@ -227,7 +227,7 @@ test "any heights of a layout can be set, and the name is then as large as it ca
 }
 
 // How far apart the two are, across or down. It's negative if they overlap.
-fn distance(rect: Rect, obstacle: Obstacle) -> Int {
+fn distance(rect: Rect, obstacle: Region) -> Int {
   across = max(obstacle.left - rect.right, rect.left - obstacle.left - obstacle.width)
   down = max(obstacle.top - rect.bottom, rect.top - obstacle.top - obstacle.height)
   max(across, down)

@@ -7,8 +7,8 @@ import ./height { SetHeight }
 import ./layout { Layout }
 import ./length
 import ./painter { Painter }
-import ./panel { Panel }
 import ./phrase { Phrase }
+import ./region { Region }
 import ./sketch
 
 pub fn surface(draft: Draft) -> Text {
@@ -52,7 +52,7 @@ pub fn wording(draft: Draft) -> Text {
 }
 
 // Names a phrase's panel after two spaces, which no wording has.
-fn tag(phrase: Phrase, all: [Panel]) -> Text {
+fn tag(phrase: Phrase, all: [Region]) -> Text {
   if all.is_empty() { "" } else { "  [panel {all[phrase.panel].name}]" }
 }
 

@@ -40,7 +40,7 @@ test "an answer is refused unless it puts every obstacle where the customer mean
     is_plain = meant.size == 1 and name.ends_with(" ") and sizes.all(size => size.is_plain)
   }
 
-  found = read(answer.words().list()) catch _ {
+  found = read_obstacle(answer.words().list()) catch _ {
     expect not is_plain
     return
   }
@@ -70,7 +70,7 @@ test "a customer who leaves off their unit is asked for it, and never misread" (
     if amount > 0 and not has_unit { lacks_unit = true }
   }
 
-  found = read(answer.words().list()) catch refusal {
+  found = read_obstacle(answer.words().list()) catch refusal {
     expect lacks_unit and refusal.reason.contains("a unit")
     return
   }
