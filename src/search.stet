@@ -22,11 +22,10 @@ table Style | step: Int | breaks_phrases: Bool {
 // Returns a layout in each style that fits, without repeats. It's empty if the wording doesn't fit
 // even with every phrase at its least height, or if a set height is below that.
 pub fn propose(brief: Brief, line_gap: Extent) -> List<Layout> {
-  breakable = sections_of(brief, line_gap, room.grain_for(brief))
-  unbroken = breakable.map(section => section.unbroken())
+  var sections = sections_of(brief, line_gap, room.grain_for(brief))
   var layouts = List<Layout>()
   for style in Style.all {
-    sections = if style.breaks_phrases { breakable[..] } else { unbroken[..] }
+    for edit section in sections { section.allow_breaks(style.breaks_phrases) }
     heights = largest_heights(style, brief, sections) else continue
     layouts.push_unique(lay_out(sections, heights))
   }

@@ -12,7 +12,8 @@ pub type Section {
   pub readonly panel: Size,  // 0 for a surface that has none
   start: Size,               // how many of the sign's phrases come before these
   parts: List<Part>,
-  space: Frozen<Room>?,  // It's slow to work out, so copies share it.
+  breaks_phrases: Bool = true,
+  space: Room?,
   middle: Int,
   line_gap: Extent,
 }
@@ -26,7 +27,7 @@ pub fn sections_of(brief: Brief, line_gap: Extent, grain: Grain) -> List<Section
       panel: run[0].panel,
       start,
       parts: run.map(phrase => Part { phrase, pieces: phrase.pieces() }),
-      space: if room.of(brief, area, grain) is some(space) { Frozen.of(space) } else { none },
+      space: room.of(brief, area, grain),
       middle: (area.left + area.right) / 2,
       line_gap,
     })
@@ -55,14 +56,14 @@ fn Section.share_of(self, heights: [Mm]) -> [Mm] { heights[@start..@start + @par
 // The rank of each of its phrases.
 pub fn Section.ranks(self) -> List<Rank> { @parts.map(part => part.phrase.rank) }
 
-// The same section, with each phrase kept to one line.
-pub fn Section.unbroken(self) -> Section {
-  var whole = copy self
-  for edit part in whole.parts {
-    part.pieces = [Piece { start: 0, end: part.phrase.letters.size }]
+// Sets whether a phrase may be broken across lines, as it may at first.
+pub fn Section.allow_breaks(edit self, breaks_phrases: Bool) {
+  if breaks_phrases == @breaks_phrases { return }
+  @breaks_phrases = breaks_phrases
+  for edit part in @parts {
+    whole: List<Piece> = [Piece { start: 0, end: part.phrase.letters.size }]
+    part.pieces = if breaks_phrases { part.phrase.pieces() } else { whole }
   }
-
-  whole
 }
 
 pub fn Section.fits(self, heights: [Mm]) -> Bool { @pack(heights) is not none }
