@@ -150,3 +150,27 @@ test "the order in README.md stops a margin short of its shutter" {
     expect marks.contains("R       1914   2148  117     477") and marks.contains("GHS 126.67")
   })
 }
+
+const readme: [u8] = embed "../README.md"
+
+test "the order in README.md runs as it's shown" {
+  page = readme.utf8_lossy()
+  shown = (page.cut_text("```text\n").1 else panic("there's no example")).cut_text("```").0
+  with_server(() => {
+    var transcript = receive("ama")
+    for line in shown.lines() {
+      if line.strip_prefix("> ") is some(answer) {
+        transcript += "{line}\n" + send("ama", "{answer}\n")
+      }
+    }
+
+    stretches = shown.split_text("…\n").list()
+    expect transcript.starts_with(stretches[0]) and shown.contains("\nTotal: ")
+    var rest = transcript[..]
+    for stretch in stretches {
+      rest = rest.cut_text(stretch).1 else panic("it never says {stretch}")
+    }
+
+    expect rest == ""
+  })
+}
