@@ -12,7 +12,8 @@ import ./region { Region }
 import ./road { Road }
 
 // ## Promises about the answers
-// `record`, in dialogue.stet, is proved to keep these, whatever the customer types.
+// `record`, in dialogue.stet, is proved to keep these. The two that compare an order before and
+// after an answer leave out the answers that are meant to change the wording or a height.
 
 // Each obstacle starts within the surface's width and height, once those are known.
 pub spec fn strands_no_obstacle(draft: Draft) -> Bool {
